@@ -1,0 +1,113 @@
+// When a player is free, and how long their time lasts.
+
+must only panic explicitly
+
+// A stretch of time that includes `from` and doesn't include `until`.
+pub data Period { from: Moment, until: Moment }
+  where from <= until, "a period can't end before it begins"
+
+// A player is free during the `free` periods, apart from any time that's also in a shift. Periods
+// may overlap, and may come in any order.
+pub data Schedule { free: List<Period>, shifts: List<Period> = [] }
+
+// Claims count time in microseconds since 1970.
+pub spec fn covers(periods: [Period], instant: Int) -> Bool {
+  any period in periods { period.from.micros() <= instant < period.until.micros() }
+}
+
+pub spec fn Schedule.is_free(self, instant: Int) -> Bool {
+  covers(@free, instant) and not covers(@shifts, instant)
+}
+
+spec fn is_in_order(periods: [Period]) -> Bool {
+  every i in 0..periods.size {
+    every j in 0..i { periods[j].until <= periods[i].from }
+  }
+}
+
+// The times when one player's clock may run.
+pub type FreeHours { periods: List<Period> = [] }
+  claim is_in_order(@periods)
+
+pub spec fn FreeHours.has(self, instant: Int) -> Bool { covers(@periods, instant) }
+
+pub fn FreeHours.new(schedule: Schedule, start: Moment) -> FreeHours {
+  claim every instant: Int {
+    result.has(instant) == (instant >= start.micros() and schedule.is_free(instant))
+  }
+
+  FreeHours { periods: free_periods(schedule, start) }
+}
+
+// Follows a new schedule from `now` on. The past stays as it was, so that time which a player has
+// used isn't given back, and time which they haven't isn't taken.
+pub fn FreeHours.reschedule(edit self, schedule: Schedule, now: Moment) {
+  claim every instant: Int {
+    @has(instant)
+      == if instant < now.micros() { (old self).has(instant) } else { schedule.is_free(instant) }
+  }
+
+  @periods = periods_before(@periods, now) + free_periods(schedule, now)
+}
+
+fn periods_before(periods: [Period], end: Moment) -> List<Period> {
+  proved require is_in_order(periods)
+  claim is_in_order(result)
+  claim every period in result { period.until <= end }
+  claim every instant: Int {
+    covers(result, instant) == (instant < end.micros() and covers(periods, instant))
+  }
+
+  periods
+    .filter(period => period.from < end)
+    .map(period => Period { from: period.from, until: min(period.until, end) })
+}
+
+// Returns the schedule's free time from `start` on, by one sweep over its periods and its shifts.
+fn free_periods(schedule: Schedule, start: Moment) -> List<Period> {
+  claim is_in_order(result)
+  claim every period in result { start <= period.from }
+  claim every instant: Int {
+    covers(result, instant) == (instant >= start.micros() and schedule.is_free(instant))
+  }
+
+  free = schedule.free.sorted_by(period => period.from)
+  shifts = schedule.shifts.sorted_by(shift => shift.from)
+  prove every instant: Int { covers(free, instant) == covers(schedule.free, instant) }
+  prove every instant: Int { covers(shifts, instant) == covers(schedule.shifts, instant) }
+
+  var found = List<Period>(), at = start, next_free = 0, next_shift = 0
+  while free.get(next_free) is some(period) {
+    invariant start <= at and 0 <= next_free <= free.size and 0 <= next_shift <= shifts.size
+    invariant every i in 0..next_free { free[i].until <= at }
+    invariant every i in 0..next_shift { shifts[i].until <= at }
+    invariant every earlier in found { start <= earlier.from and earlier.until <= at }
+    invariant is_in_order(found)
+    invariant every instant: Int {
+      covers(found, instant)
+        == (start.micros() <= instant < at.micros()
+          and covers(free, instant)
+          and not covers(shifts, instant))
+    }
+
+    if period.until <= at {
+      next_free += 1
+    } else if at < period.from {
+      at = period.from
+    } else if shifts.get(next_shift) is some(shift) and shift.from <= at {
+      at = max(at, shift.until)
+      next_shift += 1
+    } else {
+      until = if shifts.get(next_shift) is some(shift) {
+        min(period.until, shift.from)
+      } else {
+        period.until
+      }
+
+      found.push(Period { from: at, until })
+      at = until
+    }
+  }
+
+  found
+}
