@@ -10,6 +10,9 @@ pub data Period { from: Moment, until: Moment }
 // may overlap, and may come in any order.
 pub data Schedule { free: List<Period>, shifts: List<Period> = [] }
 
+// How much free time a player has for one turn.
+pub type Allowance = Duration where it > 0s, "the allowance has to be more than no time"
+
 // Claims count time in microseconds since 1970.
 pub spec fn covers(periods: [Period], instant: Int) -> Bool {
   any period in periods { period.from.micros() <= instant < period.until.micros() }
@@ -31,6 +34,15 @@ pub type FreeHours { periods: List<Period> = [] }
 
 pub spec fn FreeHours.has(self, instant: Int) -> Bool { covers(@periods, instant) }
 
+// Counts the free microseconds from `from` up to `until`, one at a time.
+pub spec fn FreeHours.time_between(self, from: Int, until: Int) -> Int {
+  claim result >= 0
+  decreases max(until - from, 0)
+
+  if until <= from { return 0 }
+  @time_between(from, until - 1) + if @has(until - 1) { 1 } else { 0 }
+}
+
 pub fn FreeHours.new(schedule: Schedule, start: Moment) -> FreeHours {
   claim every instant: Int {
     result.has(instant) == (instant >= start.micros() and schedule.is_free(instant))
@@ -48,6 +60,69 @@ pub fn FreeHours.reschedule(edit self, schedule: Schedule, now: Moment) {
   }
 
   @periods = periods_before(@periods, now) + free_periods(schedule, now)
+}
+
+// Returns when an allowance runs out, if it began at `start`. Returns none if there aren't enough
+// free hours left for that.
+pub fn FreeHours.deadline(self, start: Moment, allowance: Allowance) -> Moment? {
+  claim every now: Int {
+    (result is some(deadline) and deadline.micros() <= now)
+      == (@time_between(start.micros(), now) >= allowance.micros())
+  }
+
+  var left: Duration = allowance
+  spec var counted_to = start.micros()
+  for index, period in @periods {
+    invariant start.micros() <= counted_to and left > 0s
+    invariant @time_between(start.micros(), counted_to) == allowance.micros() - left.micros()
+    invariant every i in 0..index { @periods[i].until.micros() <= counted_to }
+    invariant every i in index..@periods.size {
+      counted_to <= max(start, @periods[i].from).micros()
+    }
+
+    if period.until <= start { continue }
+
+    from = max(period.from, start)
+    proof stands_still(self, start.micros(), counted_to, from.micros())
+    if left <= period.until - from {
+      deadline = from + left
+      proof runs(self, start.micros(), from.micros(), deadline.micros())
+      proof runs(self, start.micros(), from.micros(), deadline.micros() - 1)
+      prove every now: Int {
+        (deadline.micros() <= now) == (@time_between(start.micros(), now) >= allowance.micros())
+      } by {
+        never_goes_back(self, start.micros(), deadline.micros(), now)
+        never_goes_back(self, start.micros(), now, deadline.micros() - 1)
+      }
+
+      return deadline
+    }
+
+    proof runs(self, start.micros(), from.micros(), period.until.micros())
+    left -= period.until - from
+    spec counted_to = period.until.micros()
+  }
+
+  prove every now: Int { @time_between(start.micros(), now) < allowance.micros() } by {
+    never_goes_back(self, start.micros(), now, counted_to)
+    stands_still(self, start.micros(), counted_to, max(now, counted_to))
+  }
+
+  none
+}
+
+proof fn stands_still(hours: FreeHours, start: Int, from: Int, until: Int) {
+  require from <= until, every instant in from..until { not hours.has(instant) }
+  claim hours.time_between(start, until) == hours.time_between(start, from)
+}
+
+proof fn runs(hours: FreeHours, start: Int, from: Int, until: Int) {
+  require start <= from <= until, every instant in from..until { hours.has(instant) }
+  claim hours.time_between(start, until) == hours.time_between(start, from) + until - from
+}
+
+proof fn never_goes_back(hours: FreeHours, start: Int, a: Int, b: Int) {
+  claim if a <= b { hours.time_between(start, a) <= hours.time_between(start, b) }
 }
 
 fn periods_before(periods: [Period], end: Moment) -> List<Period> {

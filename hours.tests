@@ -20,3 +20,29 @@ test "a new schedule leaves the past alone" {
   hours.reschedule(Schedule { free: [between(0, 2), between(14, 16)] }, hour(10))
   expect hours.periods == [between(8, 10), between(14, 16)]
 }
+
+const evenings = Schedule { free: [between(18, 20), between(42, 44)] }
+
+fn evening_deadline(start: Int, allowance: Allowance) -> Moment? {
+  FreeHours.new(evenings, hour(0)).deadline(hour(start), allowance)
+}
+
+test "time only starts to run when the player is free" {
+  expect evening_deadline(0, 1h) == hour(19)
+  expect evening_deadline(20, 1h) == hour(43)
+}
+
+test "time that's left carries over to the next free period" {
+  expect evening_deadline(19, 2h) == hour(43)
+}
+
+test "an allowance that just fits ends with its period" {
+  expect evening_deadline(0, 2h) == hour(20)
+  expect evening_deadline(0, 2h + 1us) == hour(42) + 1us
+}
+
+test "there's no deadline if the free hours run out first" {
+  expect evening_deadline(19, 3h) == hour(44)
+  expect evening_deadline(19, 3h + 1us) is none
+  expect evening_deadline(50, 1us) is none
+}
