@@ -1,0 +1,190 @@
+// All that the whole table may know: the pile, whose turn it is, who has passed and when each
+// player is free. Announcements come from here alone, so nothing secret belongs in this module.
+
+must only panic explicitly
+
+import ./hours { Allowance, FreeHours, Schedule }
+import ./pile { Effect, EffectId, Pile, Play, Resolution, Seat }
+
+// Names one turn, so that a message which is late or repeated can't be taken for another turn's.
+pub type TurnId = distinct Int
+
+// One player's chance to respond.
+pub data Turn {
+  id: TurnId,
+  seat: Seat,
+  // The top of the pile.
+  effect: Effect,
+  // When the player's time runs out. There's none if they haven't declared enough free hours.
+  deadline: Moment?,
+}
+
+// What the game is waiting for.
+pub type Status =
+  // The pile is empty, so a card may be played.
+  | idle
+  // A player may respond.
+  | waiting(Turn)
+  // Everyone has passed, and this effect resolves next.
+  | ready(Effect)
+
+// The announcement that a player has passed. It's the same however they came to pass.
+pub data Pass { turn: TurnId, seat: Seat }
+
+// Why a report was refused. A refused report changes nothing.
+pub type Refusal =
+  | no_such_seat(Seat)
+  | not_on_pile(EffectId)
+  | pile_in_use
+  | turn_is_over
+  | not_your_turn
+  | not_ready_to_resolve
+  | clock_went_back
+
+Refusal is Shown {
+  fn text(self) -> Text {
+    match self {
+      :no_such_seat(seat) => "the table has no seat {seat}"
+      :not_on_pile(id) => "effect {Int(id)} isn't on the pile"
+      :pile_in_use => "the pile isn't empty, so a card can only be played as a response"
+      :turn_is_over => "that turn isn't the one in progress"
+      :not_your_turn => "it's another player's turn"
+      :not_ready_to_resolve => "that effect isn't ready to resolve"
+      :clock_went_back => "that time is before the game's latest change"
+    }
+  }
+}
+
+pub type Game {
+  allowance: Allowance,
+  // Each seat's free hours.
+  pub readonly hours: List<FreeHours>,
+  pub readonly pile: Pile,
+  // Whose passes have been announced since the pile last changed, in order.
+  pub readonly passed: List<Seat> = [],
+  pub readonly turn_number: Int = 0,
+  turn_began: Moment,
+  changed_at: Moment,
+}
+  claim every effect in @pile.effects { effect.play.seat < @hours.size }
+  claim @passed.size <= if @pile.effects.is_empty() { 0 } else { @hours.size }
+  // Passes go round the table, from the seat after whoever played the top effect.
+  claim if @pile.effects.last() is some(top) {
+    every i, seat in @passed { seat == (top.play.seat + 1 + i) % @hours.size }
+  }
+  // A change to the pile wipes out the passes, and nothing but `advance` adds one.
+  claim every pub method { identical(@pile, old @pile) or @passed.is_empty() }
+  claim every pub method except [advance] { @passed == old @passed or @passed.is_empty() }
+
+pub fn Game.new(schedules: [Schedule], allowance: Allowance, now: Moment) -> Game {
+  claim result.allowance == allowance and result.pile.effects.is_empty()
+  claim result.hours.size == schedules.size
+  claim every seat, schedule in schedules {
+    every instant: Int {
+      result.hours[seat].has(instant) == (instant >= now.micros() and schedule.is_free(instant))
+    }
+  }
+
+  Game {
+    allowance,
+    hours: schedules.map(schedule => FreeHours.new(schedule, now)),
+    pile: Pile.new(),
+    turn_began: now,
+    changed_at: now,
+  }
+}
+
+// Returns the seat whose turn it is.
+pub fn Game.seat_in_turn(self) -> Seat? {
+  claim (result is none) == (@pile.effects.is_empty() or @passed.size == @hours.size)
+  claim if result is some(seat) { seat < @hours.size and not @passed.has(seat) }
+
+  top = try @pile.effects.last()
+  if @passed.size == @hours.size { return none }
+  (top.play.seat + 1 + @passed.size) % @hours.size
+}
+
+pub fn Game.status(self) -> Status {
+  top = @pile.effects.last() else return :idle
+  seat = @seat_in_turn() else return :ready(top)
+  :waiting(Turn { id: TurnId(@turn_number), seat, effect: top, deadline: @deadline(seat) })
+}
+
+fn Game.deadline(self, seat: Seat) -> Moment? {
+  require seat < @hours.size
+
+  @hours[seat].deadline(@turn_began, @allowance)
+}
+
+// Starts a pile.
+pub fn Game.play(edit self, play: Play, now: Moment) -> EffectId fails Refusal {
+  if not @pile.effects.is_empty() { fail :pile_in_use }
+  @add_effect(play, now)
+}
+
+pub fn Game.respond(edit self, turn: TurnId, play: Play, now: Moment) -> EffectId fails Refusal {
+  @check_turn(turn, play.seat)
+  @add_effect(play, now)
+}
+
+fn Game.add_effect(edit self, play: Play, now: Moment) -> EffectId fails Refusal {
+  @check_time(now)
+  @check_seat(play.seat)
+  for target in play.targets {
+    match target {
+      :player(seat) => @check_seat(seat)
+      :effect(id) => if not @pile.has(id) { fail :not_on_pile(id) }
+    }
+  }
+
+  id = @pile.add(play)
+  @passed.clear()
+  @begin_turn(now)
+  id
+}
+
+// Ends the turn with a pass if its time has run out.
+pub fn Game.advance(edit self, now: Moment) -> Pass? fails Refusal {
+  @check_time(now)
+  seat = try @seat_in_turn()
+  if now < try @deadline(seat) { return none }
+
+  pass = Pass { turn: TurnId(@turn_number), seat }
+  @passed.push(seat)
+
+  // The next turn begins now and not at the deadline, since its player can't have been told yet.
+  @begin_turn(now)
+  pass
+}
+
+pub fn Game.resolve(edit self, effect: EffectId, cancels: [EffectId], now: Moment) -> Resolution
+    fails Refusal {
+  @check_time(now)
+  if not (@status() is :ready(top) and top.id == effect) { fail :not_ready_to_resolve }
+
+  resolution = @pile.resolve_top(cancels)
+  @passed.clear()
+  @begin_turn(now)
+  resolution
+}
+
+fn Game.begin_turn(edit self, now: Moment) {
+  @turn_number += 1
+  @turn_began = now
+  @changed_at = now
+}
+
+pub fn Game.check_seat(self, seat: Seat) fails Refusal {
+  if seat >= @hours.size { fail :no_such_seat(seat) }
+}
+
+// Fails unless `turn` is in progress and is this seat's.
+pub fn Game.check_turn(self, turn: TurnId, seat: Seat) fails Refusal {
+  in_turn = @seat_in_turn() else fail :turn_is_over
+  if turn != TurnId(@turn_number) { fail :turn_is_over }
+  if seat != in_turn { fail :not_your_turn }
+}
+
+fn Game.check_time(self, now: Moment) fails Refusal {
+  if now < @changed_at { fail :clock_went_back }
+}
