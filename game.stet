@@ -56,15 +56,15 @@ Refusal is Shown {
 }
 
 pub type Game {
-  allowance: Allowance,
+  pub readonly allowance: Allowance,
   // Each seat's free hours.
   pub readonly hours: List<FreeHours>,
   pub readonly pile: Pile,
   // Whose passes have been announced since the pile last changed, in order.
   pub readonly passed: List<Seat> = [],
   pub readonly turn_number: Int = 0,
-  turn_began: Moment,
-  changed_at: Moment,
+  pub readonly turn_began: Moment,
+  pub readonly changed_at: Moment,
 }
   claim every effect in @pile.effects { effect.play.seat < @hours.size }
   claim @passed.size <= if @pile.effects.is_empty() { 0 } else { @hours.size }
@@ -98,9 +98,20 @@ pub fn Game.new(schedules: [Schedule], allowance: Allowance, now: Moment) -> Gam
 pub fn Game.seat_in_turn(self) -> Seat? {
   claim (result is none) == (@pile.effects.is_empty() or @passed.size == @hours.size)
   claim if result is some(seat) { seat < @hours.size and not @passed.has(seat) }
+  claim if @passed.size == @hours.size {
+    every seat in 0..@hours.size { @passed.has(seat) }
+  }
 
   top = try @pile.effects.last()
-  if @passed.size == @hours.size { return none }
+  if @passed.size == @hours.size {
+    prove every seat in 0..@hours.size { @passed.has(seat) } by {
+      place = seat - top.play.seat - 1 + if seat > top.play.seat { 0 } else { @hours.size }
+      prove @passed[place] == seat
+    }
+
+    return none
+  }
+
   (top.play.seat + 1 + @passed.size) % @hours.size
 }
 

@@ -1,3 +1,151 @@
 // Referees the responses to a played card, in a game whose players are seldom awake together.
+//
+// The caller knows the cards, keeps the clock and sends the messages. After each report it reads
+// `status`, which says what the game is waiting for.
 
-pub module
+must only panic explicitly
+
+import ./game { Game, Pass, Refusal, Status, TurnId }
+import ./hours { Allowance, Schedule }
+import ./pile { Effect, EffectId, Play, Resolution, Seat }
+
+// The referee of one game.
+pub type Referee { game: Game }
+
+// Seats one player for each schedule, in the order that turns go round. Each turn lasts until its
+// player has had `allowance` of free time.
+export fn Referee.new(schedules: [Schedule], allowance: Allowance, now: Moment) -> Referee {
+  require schedules.size >= 2, "a game needs at least two players"
+
+  claim identical(result.game, Game.new(schedules, allowance, now))
+
+  Referee { game: Game.new(schedules, allowance, now) }
+}
+
+// Says what the game is waiting for. Everyone may see this.
+export fn Referee.status(self) -> Status {
+  claim (result is :idle) == @game.pile.effects.is_empty()
+  claim (result is :ready(_)) == (not @game.pile.effects.is_empty() and @has_everyone_passed())
+  claim if result is :ready(effect) { effect == @game.pile.effects.last() }
+  claim if result is :waiting(turn) {
+    turn.effect == @game.pile.effects.last()
+      and turn.seat == (turn.effect.play.seat + 1 + @game.passed.size) % @game.hours.size
+      and @is_turn_of(turn.id, turn.seat)
+  }
+
+  claim if result is :waiting(turn) {
+    every now: Moment {
+      (turn.deadline is some(deadline) and deadline <= now) == @is_out_of_time(turn.seat, now)
+    }
+  }
+
+  @game.status()
+}
+
+// Returns the effects that haven't resolved, with the latest last. Everyone may see this.
+export fn Referee.pile(self) -> List<Effect> { @game.pile.effects }
+
+// Returns whose passes have been announced since the pile last changed. Everyone may see this.
+export fn Referee.passed(self) -> List<Seat> { @game.passed }
+
+// Reports a card that's played on an empty pile. Whose go it is, is up to the caller.
+export fn Referee.play(edit self, play: Play, now: Moment) -> EffectId fails Refusal {
+  claim succeeds == old (@game.pile.effects.is_empty() and @can_add(play, now))
+  claim if succeeds {
+    @game.pile.effects == [Effect { id: result, play }] and @begins_round(now)
+  }
+
+  claim if fails { identical(self, old self) }
+
+  @game.play(play, now)
+}
+
+// Reports a response by the player whose turn it is. It counts until their pass has been announced.
+export fn Referee.respond(edit self, turn: TurnId, play: Play, now: Moment) -> EffectId
+    fails Refusal {
+  claim succeeds == old (@is_turn_of(turn, play.seat) and @can_add(play, now))
+  claim if succeeds {
+    @game.pile.effects == old @game.pile.effects + [Effect { id: result, play }]
+      and @begins_round(now)
+  }
+
+  claim if fails { identical(self, old self) }
+
+  @game.respond(turn, play, now)
+}
+
+// Tells the referee the time. Call it at each turn's deadline, and announce the pass that it
+// returns. Calling it at other times does no harm.
+export fn Referee.advance(edit self, now: Moment) -> Pass? fails Refusal {
+  claim fails == (now < old @game.changed_at)
+  claim if succeeds {
+    (result is not none) == old (@game.seat_in_turn() is some(seat) and @is_out_of_time(seat, now))
+  }
+
+  claim if succeeds and result is some(pass) {
+    (old self).is_turn_of(pass.turn, pass.seat)
+      and @game.passed == old @game.passed + [pass.seat]
+      and identical(@game.pile, old @game.pile)
+      and @game.turn_began == now
+  } else {
+    identical(self, old self)
+  }
+
+  @game.advance(now)
+}
+
+// Reports that the effect which `status` called ready has been carried out, along with any effects
+// that it cancels. Those leave the pile unresolved, unless they have left already.
+export fn Referee.resolve(
+  edit self,
+  effect: EffectId,
+  cancels: [EffectId],
+  now: Moment,
+) -> Resolution fails Refusal {
+  spec before = old @game.pile.effects
+
+  claim succeeds
+    == (before.last()?.id == effect and old @has_everyone_passed() and now >= old @game.changed_at)
+
+  // Nothing that was played later is left waiting.
+  claim if succeeds {
+    result.effect == before.last() and every other in before { Int(other.id) <= Int(effect) }
+  }
+
+  claim if succeeds {
+    @game.pile.effects == before[..before.size - 1].filter(other => not cancels.has(other.id))
+      and @begins_round(now)
+  }
+
+  claim if fails { identical(self, old self) }
+
+  @game.resolve(effect, cancels, now)
+}
+
+// The terms that the claims above use.
+
+spec fn Referee.has_everyone_passed(self) -> Bool {
+  every seat in 0..@game.hours.size { @game.passed.has(seat) }
+}
+
+spec fn Referee.is_turn_of(self, turn: TurnId, seat: Seat) -> Bool {
+  Int(turn) == @game.turn_number and @game.seat_in_turn() == seat
+}
+
+spec fn Referee.is_out_of_time(self, seat: Seat, now: Moment) -> Bool {
+  @game.hours[seat].time_between(@game.turn_began.micros(), now.micros())
+    >= @game.allowance.micros()
+}
+
+spec fn Referee.begins_round(self, now: Moment) -> Bool {
+  @game.passed.is_empty() and @game.turn_began == now
+}
+
+spec fn Referee.can_add(self, play: Play, now: Moment) -> Bool {
+  now >= @game.changed_at and play.seat < @game.hours.size and every target in play.targets {
+    match target {
+      :player(seat) => seat < @game.hours.size
+      :effect(id) => any effect in @game.pile.effects { effect.id == id }
+    }
+  }
+}
