@@ -179,6 +179,13 @@ pub fn Game.resolve(edit self, effect: EffectId, cancels: [EffectId], now: Momen
   resolution
 }
 
+pub fn Game.set_schedule(edit self, seat: Seat, schedule: Schedule, now: Moment) fails Refusal {
+  @check_time(now)
+  @check_seat(seat)
+  @hours[seat].reschedule(schedule, now)
+  @changed_at = now
+}
+
 fn Game.begin_turn(edit self, now: Moment) {
   @turn_number += 1
   @turn_began = now

@@ -101,3 +101,28 @@ test "bad reports are refused" {
   ) fails :not_on_pile(EffectId(2))
   expect game == blizzard_game(always_free())
 }
+
+test "being called out to work stops a player's clock" {
+  var game = blizzard_game(always_free())
+  game.set_schedule(bob, Schedule { ..always_free(), shifts: [between(0, 8)] }, hour(0) + 15m)
+  expect game.turn().deadline == hour(8) + 45m
+}
+
+test "hours that are declared late don't count the time that has gone by" {
+  var game = blizzard_game(Schedule { free: [] })
+  game.set_schedule(bob, always_free(), hour(30))
+  expect game.turn().deadline == hour(31)
+}
+
+test "a new schedule doesn't revive a turn whose time has run out" {
+  var game = blizzard_game(always_free())
+  game.set_schedule(bob, Schedule { free: [] }, hour(2))
+  expect game.advance(hour(2))?.seat == bob
+}
+
+test "a schedule can't be backdated, or be for a stranger" {
+  var game = blizzard_game(always_free())
+  game.set_schedule(cy, always_free(), hour(2))
+  expect game.set_schedule(bob, always_free(), hour(1)) fails :clock_went_back
+  expect game.set_schedule(3, always_free(), hour(2)) fails :no_such_seat(3)
+}

@@ -11,6 +11,9 @@ import ./pile { Effect, EffectId, Play, Resolution, Seat }
 
 // The referee of one game.
 pub type Referee { game: Game }
+  // Only a player's schedule changes their time.
+  claim every pub method { @game.allowance == old @game.allowance }
+  claim every pub method except [set_schedule] { identical(@game.hours, old @game.hours) }
 
 // Seats one player for each schedule, in the order that turns go round. Each turn lasts until its
 // player has had `allowance` of free time.
@@ -120,6 +123,34 @@ export fn Referee.resolve(
   claim if fails { identical(self, old self) }
 
   @game.resolve(effect, cancels, now)
+}
+
+// Replaces a player's free hours and shifts from `now` on. If it's their turn, that may move its
+// deadline, but the time that they have used stays used.
+export fn Referee.set_schedule(edit self, seat: Seat, schedule: Schedule, now: Moment)
+    fails Refusal {
+  claim succeeds == old (seat < @game.hours.size and now >= @game.changed_at)
+  claim if succeeds {
+    every instant: Int {
+      @game.hours[seat].has(instant)
+        == if instant < now.micros() {
+          (old @game.hours[seat]).has(instant)
+        } else {
+          schedule.is_free(instant)
+        }
+    }
+  }
+
+  claim if succeeds {
+    identical(@game.hours, (old @game.hours).with_item_at(seat, @game.hours[seat]))
+      and identical(@game.pile, old @game.pile)
+      and @game.passed == old @game.passed
+      and @game.turn_began == old @game.turn_began
+  }
+
+  claim if fails { identical(self, old self) }
+
+  @game.set_schedule(seat, schedule, now)
 }
 
 // The terms that the claims above use.
