@@ -1,16 +1,34 @@
 // Referees the responses to a played card, in a game whose players are seldom awake together.
 //
 // The caller knows the cards, keeps the clock and sends the messages. After each report it reads
-// `status`, which says what the game is waiting for.
+// `status`, which says what the game is waiting for, and `question`, which says whom to ask.
 
 must only panic explicitly
 
-import ./game { Game, Pass, Refusal, Status, TurnId }
+import ./game { Game, Pass, Refusal, Status, Turn, TurnId }
 import ./hours { Allowance, Schedule }
+import ./instructions { Instruction }
 import ./pile { Effect, EffectId, Play, Resolution, Seat }
 
 // The referee of one game.
-pub type Referee { game: Game }
+pub type Referee {
+  game: Game,
+  // The other fields are secret. They decide who is asked, and never what's announced or when.
+  instructions: List<Instruction>,
+  turn_passed_by_hand: TurnId? = none,
+}
+  claim @instructions.size == @game.hours.size
+  // An instruction stands until its player replaces it, and only a player can pass by hand.
+  claim every pub method except [set_instruction] { @instructions == old @instructions }
+  claim every pub method except [pass] { @turn_passed_by_hand == old @turn_passed_by_hand }
+  // A pass by hand can't carry over to a later turn, since each turn has a higher number.
+  claim if @turn_passed_by_hand is some(turn) { Int(turn) <= @game.turn_number }
+  claim every pub method {
+    @game.turn_number > old @game.turn_number
+      or (@game.turn_number == old @game.turn_number
+        and identical(@game.pile, old @game.pile)
+        and @game.passed == old @game.passed)
+  }
   // Only a player's schedule changes their time.
   claim every pub method { @game.allowance == old @game.allowance }
   claim every pub method except [set_schedule] { identical(@game.hours, old @game.hours) }
@@ -21,8 +39,13 @@ export fn Referee.new(schedules: [Schedule], allowance: Allowance, now: Moment) 
   require schedules.size >= 2, "a game needs at least two players"
 
   claim identical(result.game, Game.new(schedules, allowance, now))
+  claim every instruction in result.instructions { instruction is :always_ask }
+  claim result.turn_passed_by_hand is none
 
-  Referee { game: Game.new(schedules, allowance, now) }
+  Referee {
+    game: Game.new(schedules, allowance, now),
+    instructions: List.filled(schedules.size, Instruction.always_ask),
+  }
 }
 
 // Says what the game is waiting for. Everyone may see this.
@@ -43,6 +66,25 @@ export fn Referee.status(self) -> Status {
   }
 
   @game.status()
+}
+
+// Returns the turn in progress if its player should be asked, which is unless they have passed or
+// their instruction does. This is secret, so tell only that player.
+export fn Referee.question(self) -> Turn? {
+  claim match @status() {
+    :waiting(turn) => result
+      == if @turn_passed_by_hand != turn.id
+          and @instructions[turn.seat].wants_asking(turn.seat, @game.pile.effects) {
+            some(turn)
+          } else {
+            none
+          }
+    :idle | :ready(_) => result is none
+  }
+
+  :waiting(turn) = @game.status() else return none
+  if @turn_passed_by_hand == turn.id { return none }
+  if @instructions[turn.seat].asks(turn.seat, @game.pile.effects) { turn } else { none }
 }
 
 // Returns the effects that haven't resolved, with the latest last. Everyone may see this.
@@ -75,6 +117,17 @@ export fn Referee.respond(edit self, turn: TurnId, play: Play, now: Moment) -> E
   claim if fails { identical(self, old self) }
 
   @game.respond(turn, play, now)
+}
+
+// Reports that a player passes, so that they aren't asked again this turn. This is secret. The pass
+// is announced at the deadline like any other, and until then the player may still respond.
+export fn Referee.pass(edit self, turn: TurnId, seat: Seat) fails Refusal {
+  claim succeeds == old @is_turn_of(turn, seat)
+  claim if succeeds { @turn_passed_by_hand == turn } else { identical(self, old self) }
+  claim identical(@game, old @game)
+
+  @game.check_turn(turn, seat)
+  @turn_passed_by_hand = turn
 }
 
 // Tells the referee the time. Call it at each turn's deadline, and announce the pass that it
@@ -151,6 +204,30 @@ export fn Referee.set_schedule(edit self, seat: Seat, schedule: Schedule, now: M
   claim if fails { identical(self, old self) }
 
   @game.set_schedule(seat, schedule, now)
+}
+
+// Replaces a player's standing instruction, even for a turn that's in progress. This is secret.
+export fn Referee.set_instruction(edit self, seat: Seat, instruction: Instruction) fails Refusal {
+  claim succeeds
+    == (seat < @game.hours.size
+      and not (instruction is :pass_unless(triggers)
+        and any trigger in triggers { trigger is :played_by(other) and other >= @game.hours.size }))
+  claim if succeeds {
+    @instructions == (old @instructions).with_item_at(seat, instruction)
+  } else {
+    identical(self, old self)
+  }
+
+  claim identical(@game, old @game)
+
+  @game.check_seat(seat)
+  if instruction is :pass_unless(triggers) {
+    for trigger in triggers {
+      if trigger is :played_by(other) { @game.check_seat(other) }
+    }
+  }
+
+  @instructions[seat] = instruction
 }
 
 // The terms that the claims above use.

@@ -1,4 +1,4 @@
-import ./helpers { always_free, ann, bob, hour }
+import ./helpers { always_free, ann, bob, cy, hour }
 
 test "a card is played, passed by both players and resolved" {
   var referee = Referee.new([always_free(), always_free()], 1h, hour(0))
@@ -9,4 +9,52 @@ test "a card is played, passed by both players and resolved" {
   expect referee.status() == :ready(referee.pile()[0])
   expect referee.resolve(blizzard, [], hour(2)).effect.play.card == "Blizzard"
   expect referee.status() == :idle
+}
+
+// Ann has aimed a Blizzard at Cy, and it's Bob's turn until hour 1.
+fn blizzard_referee() -> Referee {
+  var referee = Referee.new([always_free(), always_free(), always_free()], 1h, hour(0))
+  _ = referee.play(Play { seat: ann, card: "Blizzard", targets: [:player(cy)] }, hour(0))
+  referee
+}
+
+test "a player who passes unless targeted is only asked when they are" {
+  var referee = blizzard_referee()
+  expect referee.question()?.seat == bob
+  for seat in [bob, cy] { referee.set_instruction(seat, :pass_unless([:targeted])) }
+  expect referee.question() is none
+  _ = referee.advance(hour(1))
+  expect referee.question()?.seat == cy
+}
+
+test "a pass looks the same by hand, by instruction and by silence" {
+  var referee = blizzard_referee()
+  match each("hand", "instruction", "silence") {
+    "hand" => referee.pass(TurnId(1), bob)
+    "instruction" => referee.set_instruction(bob, :pass_unless([]))
+    else => {}
+  }
+
+  expect referee.status() == blizzard_referee().status() and referee.passed().is_empty()
+  expect referee.advance(hour(1) - 1us) is none
+  expect referee.advance(hour(1)) == Pass { turn: TurnId(1), seat: bob }
+}
+
+test "a pass by hand is for one turn, and its player may change their mind" {
+  var referee = blizzard_referee()
+  referee.pass(TurnId(1), bob)
+  expect referee.question() is none
+  _ = referee.respond(TurnId(1), Play { seat: bob, card: "Shelter" }, hour(0))
+  _ = referee.advance(hour(1))
+  _ = referee.advance(hour(2))
+  expect referee.question()?.seat == bob
+  expect referee.pass(TurnId(1), bob) fails :turn_is_over
+}
+
+test "nobody can pass for another player, or leave an instruction about a stranger" {
+  var referee = blizzard_referee()
+  expect referee.pass(TurnId(1), cy) fails :not_your_turn
+  expect referee.set_instruction(3, :always_ask) fails :no_such_seat(3)
+  expect referee.set_instruction(bob, :pass_unless([:played_by(3)])) fails :no_such_seat(3)
+  expect referee.question()?.seat == bob
 }
