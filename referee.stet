@@ -230,7 +230,11 @@ export fn Referee.set_instruction(edit self, seat: Seat, instruction: Instructio
   @instructions[seat] = instruction
 }
 
-// The terms that the claims above use.
+// The terms that the claims use.
+
+pub spec fn Referee.differs_only_in_secrets(self, other: Referee) -> Bool {
+  identical(@game, other.game)
+}
 
 spec fn Referee.has_everyone_passed(self) -> Bool {
   every seat in 0..@game.hours.size { @game.passed.has(seat) }

@@ -1,0 +1,61 @@
+// The proof that secrets never show. It compares two whole games, so it can't be a claim on one
+// call. None of this is part of the library.
+
+import ./game { Pass, Refusal, TurnId }
+import ./hours { Schedule }
+import ./instructions { Instruction }
+import ./pile { EffectId, Play, Resolution, Seat }
+import ./referee { Referee }
+
+// Each call that changes a referee.
+pub type Report =
+  | play(Play, Moment)
+  | respond(TurnId, Play, Moment)
+  | advance(Moment)
+  | resolve(EffectId, List<EffectId>, Moment)
+  | set_schedule(Seat, Schedule, Moment)
+  | pass(TurnId, Seat)
+  | set_instruction(Seat, Instruction)
+
+pub type Answer = done | added(EffectId) | passed(Pass?) | resolved(Resolution) | refused(Refusal)
+
+pub fn answer(edit referee: Referee, report: Report) -> Answer {
+  {
+    match report {
+      :play(play, now) => return :added(referee.play(play, now))
+      :respond(turn, play, now) => return :added(referee.respond(turn, play, now))
+      :advance(now) => return :passed(referee.advance(now))
+      :resolve(effect, cancels, now) => return :resolved(referee.resolve(effect, cancels, now))
+      :set_schedule(seat, schedule, now) => referee.set_schedule(seat, schedule, now)
+      :pass(turn, seat) => referee.pass(turn, seat)
+      :set_instruction(seat, instruction) => referee.set_instruction(seat, instruction)
+    }
+  } catch refusal {
+    return :refused(refusal)
+  }
+
+  :done
+}
+
+// One referee gets every report. The other may start with other secrets, and never hears of a pass
+// or an instruction. They give the same answers and show the table the same things, all game long.
+pub fn secrets_never_show(edit told: Referee, edit untold: Referee, reports: [Report]) -> Bool {
+  proved require told.differs_only_in_secrets(untold)
+
+  claim result
+
+  for report in reports {
+    invariant told.differs_only_in_secrets(untold)
+
+    given = answer(edit told, report)
+    is_secret = report is :pass(_, _) | :set_instruction(_, _)
+    if not is_secret and given != answer(edit untold, report) { return false }
+    if not look_alike(told, untold) { return false }
+  }
+
+  true
+}
+
+fn look_alike(a: Referee, b: Referee) -> Bool {
+  a.status() == b.status() and a.pile() == b.pile() and a.passed() == b.passed()
+}
