@@ -3,6 +3,8 @@
 
 must only panic explicitly
 
+import bytes { Bytes }
+
 import ./hours { Allowance, FreeHours, Schedule }
 import ./pile { Effect, EffectId, Pile, Play, Resolution, Seat }
 
@@ -75,6 +77,8 @@ pub type Game {
   // A change to the pile wipes out the passes, and nothing but `advance` adds one.
   claim every pub method { identical(@pile, old @pile) or @passed.is_empty() }
   claim every pub method except [advance] { @passed == old @passed or @passed.is_empty() }
+
+pub Game is Bytes
 
 pub fn Game.new(schedules: [Schedule], allowance: Allowance, now: Moment) -> Game {
   claim result.allowance == allowance and result.pile.effects.is_empty()

@@ -2,6 +2,8 @@
 
 must only panic explicitly
 
+import bytes { Bytes }
+
 // A stretch of time that includes `from` and doesn't include `until`.
 pub data Period { from: Moment, until: Moment }
   where from <= until, "a period can't end before it begins"
@@ -30,7 +32,10 @@ spec fn is_in_order(periods: [Period]) -> Bool {
 
 // The times when one player's clock may run.
 pub type FreeHours { periods: List<Period> = [] }
-  claim is_in_order(@periods)
+  // This compares only neighbors, so that it's quick to test when a game is restored.
+  claim every i in 1..@periods.size { @periods[i - 1].until <= @periods[i].from }
+
+pub FreeHours is Bytes
 
 pub spec fn FreeHours.has(self, instant: Int) -> Bool { covers(@periods, instant) }
 
@@ -59,6 +64,7 @@ pub fn FreeHours.reschedule(edit self, schedule: Schedule, now: Moment) {
       == if instant < now.micros() { (old self).has(instant) } else { schedule.is_free(instant) }
   }
 
+  proof neighbors_give_order(@periods)
   @periods = periods_before(@periods, now) + free_periods(schedule, now)
 }
 
@@ -70,6 +76,7 @@ pub fn FreeHours.deadline(self, start: Moment, allowance: Allowance) -> Moment? 
       == (@time_between(start.micros(), now) >= allowance.micros())
   }
 
+  proof neighbors_give_order(@periods)
   var left: Duration = allowance
   spec var counted_to = start.micros()
   for index, period in @periods {
@@ -109,6 +116,13 @@ pub fn FreeHours.deadline(self, start: Moment, allowance: Allowance) -> Moment? 
   }
 
   none
+}
+
+proof fn neighbors_give_order(periods: [Period]) {
+  require every i in 1..periods.size { periods[i - 1].until <= periods[i].from }
+  claim is_in_order(periods)
+
+  if periods.size > 1 { neighbors_give_order(periods[..periods.size - 1]) }
 }
 
 proof fn stands_still(hours: FreeHours, start: Int, from: Int, until: Int) {

@@ -2,6 +2,8 @@
 
 must only panic explicitly
 
+import bytes { Bytes }
+
 // A player's place at the table, counted from 0 in the order that turns go round.
 pub type Seat = Size
 
@@ -24,9 +26,9 @@ pub data Resolution { effect: Effect, canceled: List<Effect> }
 // The effects are in the order that they were played, so the top of the pile is the last.
 pub type Pile { pub readonly effects: List<Effect> = [], pub readonly played: Int = 0 }
   claim every effect in @effects { Int(effect.id) <= @played }
-  claim every i in 0..@effects.size {
-    every j in 0..i { Int(@effects[j].id) < Int(@effects[i].id) }
-  }
+  claim every i in 1..@effects.size { Int(@effects[i - 1].id) < Int(@effects[i].id) }
+
+pub Pile is Bytes
 
 pub fn Pile.new() -> Pile { Pile {} }
 
@@ -49,12 +51,23 @@ pub fn Pile.resolve_top(edit self, cancels: [EffectId]) -> Resolution {
   spec below = (old @effects)[..old @effects.size - 1]
 
   claim result.effect == (old @effects).last()
+  claim every effect in below { Int(effect.id) < Int(result.effect.id) }
   claim @effects == below.filter(effect => not cancels.has(effect.id))
   claim result.canceled == below.filter(effect => cancels.has(effect.id))
   claim @played == old @played
 
+  proof ids_rise(@effects)
   top = @effects.remove(@effects.size - 1)
   canceled = @effects.filter(effect => cancels.has(effect.id))
   @effects.retain(effect => not cancels.has(effect.id))
   Resolution { effect: top, canceled }
+}
+
+proof fn ids_rise(effects: [Effect]) {
+  require every i in 1..effects.size { Int(effects[i - 1].id) < Int(effects[i].id) }
+  claim every i in 0..effects.size {
+    every j in 0..i { Int(effects[j].id) < Int(effects[i].id) }
+  }
+
+  if effects.size > 1 { ids_rise(effects[..effects.size - 1]) }
 }

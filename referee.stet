@@ -5,6 +5,8 @@
 
 must only panic explicitly
 
+import bytes { Bytes }
+
 import ./game { Game, Pass, Refusal, Status, Turn, TurnId }
 import ./hours { Allowance, Schedule }
 import ./instructions { Instruction }
@@ -32,6 +34,15 @@ pub type Referee {
   // Only a player's schedule changes their time.
   claim every pub method { @game.allowance == old @game.allowance }
   claim every pub method except [set_schedule] { identical(@game.hours, old @game.hours) }
+
+Referee is Bytes
+
+// The bytes that were given to `restore` aren't a saved game.
+pub data NotASavedGame {}
+
+NotASavedGame is Shown {
+  fn text(self) -> Text { "those bytes aren't a saved game" }
+}
 
 // Seats one player for each schedule, in the order that turns go round. Each turn lasts until its
 // player has had `allowance` of free time.
@@ -228,6 +239,22 @@ export fn Referee.set_instruction(edit self, seat: Seat, instruction: Instructio
   }
 
   @instructions[seat] = instruction
+}
+
+// Returns the whole game as bytes, for `restore`. They hold the secrets, and aren't encrypted.
+export fn Referee.save(self) -> List<u8> {
+  claim bytes.spells(result, self)
+
+  bytes.encode(self)
+}
+
+// Carries on a game from where it was saved.
+export fn Referee.restore(saved: [u8]) -> Referee fails NotASavedGame {
+  claim every referee: Referee {
+    if bytes.spells(saved, referee) { succeeds and result == referee }
+  }
+
+  bytes.try_decode<Referee>(saved) else fail NotASavedGame {}
 }
 
 // The terms that the claims use.

@@ -58,3 +58,19 @@ test "nobody can pass for another player, or leave an instruction about a strang
   expect referee.set_instruction(bob, :pass_unless([:played_by(3)])) fails :no_such_seat(3)
   expect referee.question()?.seat == bob
 }
+
+test "a restored game keeps its turn and its secrets" {
+  var before = blizzard_referee()
+  before.pass(TurnId(1), bob)
+  before.set_instruction(cy, :pass_unless([:tagged("trade")]))
+
+  var after = Referee.restore(before.save())
+  expect after.status() == before.status() and after.question() is none
+  expect after.advance(hour(1))?.seat == bob and after.question() is none
+  expect after.advance(hour(2))?.seat == cy and after.question()?.seat == ann
+}
+
+test "a save that was cut short is refused" {
+  saved = blizzard_referee().save()
+  for size in 0..saved.size { expect Referee.restore(saved[..size]) fails NotASavedGame {} }
+}
