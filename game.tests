@@ -86,6 +86,13 @@ test "a message from an earlier turn is refused, even in the same player's turn"
   expect game.respond(first, Play { seat: bob, card: "Flare" }, hour(2)) fails :turn_is_over
 }
 
+test "nobody can respond once everyone has passed" {
+  var game = blizzard_game(always_free())
+  _ = game.wait_out_round()
+  flare = Play { seat: each(ann, bob, cy), card: "Flare" }
+  expect game.respond(TurnId(game.turn_number), flare, hour(3)) fails :turn_is_over
+}
+
 test "bad reports are refused" {
   var game = blizzard_game(always_free())
   turn = game.turn().id
