@@ -1,0 +1,172 @@
+//! A small version of the station's program. It knows the cards and writes the messages, and leaves
+//! every question of order and time to the referee.
+use std::error::Error;
+use std::time::{Duration, SystemTime, UNIX_EPOCH};
+
+use stet_referee::{
+    Effect, EffectId, Instruction, Period, Play, Referee, Schedule, Status, Target, Turn, TurnId,
+};
+
+pub type Result<T> = std::result::Result<T, Box<dyn Error>>;
+
+pub const NAMES: [&str; 3] = ["Ann", "Bob", "Cy"];
+pub const ANN: usize = 0;
+pub const BOB: usize = 1;
+pub const CY: usize = 2;
+
+#[derive(Clone, Debug, PartialEq)]
+pub struct Message {
+    pub at: SystemTime,
+    /// The one seat that may read it, or `None` if it's for the whole table.
+    pub to: Option<usize>,
+    pub text: String,
+}
+
+pub struct Station {
+    pub referee: Referee,
+    pub sent: Vec<Message>,
+    announced: Option<Turn>,
+    asked: Option<TurnId>,
+}
+
+impl Station {
+    /// Takes over a new or a restored game, and tells everyone where it stands.
+    pub fn new(referee: Referee, now: SystemTime) -> Result<Station> {
+        let mut station = Station { referee, sent: Vec::new(), announced: None, asked: None };
+        station.carry_on(now)?;
+        Ok(station)
+    }
+
+    pub fn play(&mut self, play: &Play, now: SystemTime) -> Result<EffectId> {
+        let id = self.referee.play(play, now)?;
+        self.send(None, format!("{} plays {}.", NAMES[play.seat], play.card), now);
+        self.carry_on(now)?;
+        Ok(id)
+    }
+
+    pub fn respond(&mut self, turn: TurnId, play: &Play, now: SystemTime) -> Result<EffectId> {
+        let id = self.referee.respond(turn, play, now)?;
+        self.send(None, format!("{} responds with {}.", NAMES[play.seat], play.card), now);
+        self.carry_on(now)?;
+        Ok(id)
+    }
+
+    pub fn set_schedule(
+        &mut self,
+        seat: usize,
+        schedule: &Schedule,
+        now: SystemTime,
+    ) -> Result<()> {
+        self.referee.set_schedule(seat, schedule, now)?;
+        self.carry_on(now)
+    }
+
+    /// This is secret, so it tells the table nothing and doesn't call `wake`.
+    pub fn pass(&mut self, turn: TurnId, seat: usize) -> Result<()> {
+        Ok(self.referee.pass(turn, seat)?)
+    }
+
+    /// This is secret too, but the new instruction may want its player asked.
+    pub fn set_instruction(
+        &mut self,
+        seat: usize,
+        instruction: &Instruction,
+        now: SystemTime,
+    ) -> Result<()> {
+        self.referee.set_instruction(seat, instruction)?;
+        self.ask(now)
+    }
+
+    pub fn turn(&self) -> Result<Option<Turn>> {
+        Ok(match self.referee.status()? {
+            Status::Waiting(turn) => Some(turn),
+            Status::Idle | Status::Ready(_) => None,
+        })
+    }
+
+    /// When `wake` next has to be called.
+    pub fn alarm(&self) -> Result<Option<SystemTime>> {
+        Ok(self.turn()?.and_then(|turn| turn.deadline))
+    }
+
+    pub fn wake(&mut self, now: SystemTime) -> Result<()> {
+        if let Some(pass) = self.referee.advance(now)? {
+            self.send(None, format!("{} passes.", NAMES[pass.seat]), now);
+        }
+        self.carry_on(now)
+    }
+
+    /// Stands in for sleeping until `end`, and wakes for each alarm on the way.
+    pub fn sleep_until(&mut self, end: SystemTime) -> Result<()> {
+        while let Some(alarm) = self.alarm()?.filter(|alarm| *alarm <= end) {
+            self.wake(alarm)?;
+        }
+        Ok(())
+    }
+
+    fn carry_on(&mut self, now: SystemTime) -> Result<()> {
+        if let Status::Ready(effect) = self.referee.status()? {
+            let resolution = self.referee.resolve(effect.id, &canceled_by(&effect), now)?;
+            self.send(None, format!("{} resolves.", effect.play.card), now);
+            for canceled in resolution.canceled {
+                self.send(None, format!("{} is canceled.", canceled.play.card), now);
+            }
+        }
+
+        let turn = self.turn()?;
+        if let Some(turn) = turn.as_ref().filter(|_| turn != self.announced) {
+            let name = NAMES[turn.seat];
+            let text = match turn.deadline {
+                Some(deadline) => format!("{name} has until {}.", day_and_time(deadline)),
+                None => format!("Waiting for {name} to declare more free hours."),
+            };
+            self.send(None, text, now);
+        }
+        self.announced = turn;
+        self.ask(now)
+    }
+
+    fn ask(&mut self, now: SystemTime) -> Result<()> {
+        if let Some(turn) = self.referee.question()?.filter(|turn| Some(turn.id) != self.asked) {
+            self.asked = Some(turn.id);
+            self.send(
+                Some(turn.seat),
+                format!("Will you respond to {}?", turn.effect.play.card),
+                now,
+            );
+        }
+        Ok(())
+    }
+
+    fn send(&mut self, to: Option<usize>, text: String, at: SystemTime) {
+        self.sent.push(Message { at, to, text });
+    }
+}
+
+/// The one card rule that matters to the pile: a Forecast cancels the effects that it targets.
+fn canceled_by(effect: &Effect) -> Vec<EffectId> {
+    let id_of = |target: &Target| match target {
+        Target::Effect(id) if effect.play.card == "Forecast" => Some(*id),
+        _ => None,
+    };
+    effect.play.targets.iter().filter_map(id_of).collect()
+}
+
+pub fn card(seat: usize, name: &str, target: Target) -> Play {
+    Play { seat, card: name.into(), tags: Vec::new(), targets: vec![target] }
+}
+
+/// A time on the station's calendar, which here begins with day 0 at the epoch.
+pub fn at(day: u64, hour: u64, minute: u64) -> SystemTime {
+    UNIX_EPOCH + Duration::from_secs(((day * 24 + hour) * 60 + minute) * 60)
+}
+
+/// The same hours on each of the first `days` days. An `until` over 24 runs past midnight.
+pub fn daily(from: u64, until: u64, days: u64) -> Vec<Period> {
+    (0..days).map(|day| Period { from: at(day, from, 0), until: at(day, until, 0) }).collect()
+}
+
+pub fn day_and_time(time: SystemTime) -> String {
+    let minutes = time.duration_since(UNIX_EPOCH).expect("a time on the calendar").as_secs() / 60;
+    format!("day {} {:02}:{:02}", minutes / (24 * 60), minutes / 60 % 24, minutes % 60)
+}
