@@ -1,0 +1,42 @@
+//! A game far larger than any station's: 100 players, 30 years of rotas and a pile of 1,000 cards.
+use std::time::Duration;
+
+use station::{at, card, daily, Result};
+use stet_referee::{Instruction, Referee, Schedule, Status, Target, Trigger};
+
+const PLAYERS: usize = 100;
+const DAYS: u64 = 30 * 365;
+const CARDS: usize = 1000;
+
+#[test]
+fn a_very_tall_pile_resolves_from_the_top() -> Result<()> {
+    let schedule = Schedule { free: daily(8, 22, DAYS), shifts: daily(10, 18, DAYS) };
+    let mut now = at(0, 0, 0);
+    let mut referee = Referee::new(&vec![schedule; PLAYERS], Duration::from_secs(600).into(), now)?;
+    for seat in 0..PLAYERS {
+        referee.set_instruction(seat, &Instruction::PassUnless(vec![Trigger::Targeted]))?;
+    }
+
+    let mut played = vec![referee.play(&card(0, "Blizzard", Target::Player(1)), now)?];
+    while played.len() < CARDS {
+        let Status::Waiting(turn) = referee.status()? else { panic!("it's nobody's turn") };
+        let answer = card(turn.seat, "Tailwind", Target::Effect(turn.effect.id));
+        assert_eq!(referee.question()?.is_some(), played.len() == 1 || played.len() >= PLAYERS);
+        played.push(referee.respond(turn.id, &answer, now)?);
+    }
+
+    let mut referee = Referee::restore(&referee.save()?)?;
+    while let Some(top) = played.pop() {
+        let mut passes = 0;
+        while let Status::Waiting(turn) = referee.status()? {
+            now = turn.deadline.unwrap();
+            assert_eq!(referee.advance(now)?.unwrap().seat, turn.seat);
+            passes += 1;
+        }
+        assert_eq!(passes, PLAYERS);
+        assert_eq!(referee.resolve(top, &[], now)?.effect.id, top);
+    }
+
+    assert_eq!(referee.status()?, Status::Idle);
+    Ok(())
+}

@@ -1,0 +1,93 @@
+use std::time::Duration;
+
+use station::{at, card, daily, Message, Result, Station, ANN, BOB, CY};
+use stet_referee::{stet, Instruction, Period, Referee, Refusal, Schedule, Target};
+
+const ALLOWANCE: Duration = Duration::from_secs(30 * 60);
+
+fn schedules() -> [Schedule; 3] {
+    [(7, 9), (14, 17), (23, 26)].map(|(from, until)| Schedule::with_defaults(daily(from, until, 7)))
+}
+
+/// Ann has aimed a Blizzard at Cy, and Bob has until 14:30.
+fn blizzard() -> Result<Station> {
+    let now = at(1, 8, 0);
+    let mut station = Station::new(Referee::new(&schedules(), ALLOWANCE.into(), now)?, now)?;
+    station.play(&card(ANN, "Blizzard", Target::Player(CY)), now)?;
+    Ok(station)
+}
+
+/// Plays to the end, and returns every message that Bob's opponents get.
+fn seen_by_others(mut station: Station) -> Result<Vec<Message>> {
+    station.sleep_until(at(7, 0, 0))?;
+    Ok(station.sent.into_iter().filter(|message| message.to != Some(BOB)).collect())
+}
+
+#[test]
+fn the_others_get_the_same_messages_however_bob_passes() -> Result<()> {
+    let by_silence = seen_by_others(blizzard()?)?;
+    assert_eq!(by_silence.last().unwrap().text, "Blizzard resolves.");
+
+    let mut by_hand = blizzard()?;
+    by_hand.pass(by_hand.turn()?.unwrap().id, BOB)?;
+    by_hand.wake(at(1, 14, 29))?;
+    assert_eq!(seen_by_others(by_hand)?, by_silence);
+
+    let mut by_instruction = blizzard()?;
+    by_instruction.set_instruction(BOB, &Instruction::PassUnless(vec![]), at(1, 8, 0))?;
+    by_instruction.wake(at(1, 14, 29))?;
+    assert_eq!(seen_by_others(by_instruction)?, by_silence);
+    Ok(())
+}
+
+#[test]
+fn a_player_who_withdraws_an_instruction_is_asked_at_once() -> Result<()> {
+    let mut station = blizzard()?;
+    station.set_instruction(CY, &Instruction::PassUnless(vec![]), at(1, 8, 0))?;
+    station.sleep_until(at(1, 23, 5))?;
+    assert!(station.sent.iter().all(|message| message.to != Some(CY)));
+
+    station.set_instruction(CY, &Instruction::AlwaysAsk, at(1, 23, 5))?;
+    assert_eq!(station.sent.last().unwrap().to, Some(CY));
+    Ok(())
+}
+
+#[test]
+fn a_game_survives_a_power_cut_of_two_days() -> Result<()> {
+    let saved = blizzard()?.referee.save()?;
+    let mut station = Station::new(Referee::restore(&saved)?, at(3, 12, 0))?;
+    station.wake(at(3, 12, 0))?;
+    assert_eq!(station.referee.passed()?, [BOB]);
+    assert_eq!(station.alarm()?, Some(at(3, 23, 30)));
+
+    let error = Referee::restore(b"not a game").err().unwrap();
+    assert_eq!(error.to_string(), "those bytes aren't a saved game");
+    Ok(())
+}
+
+#[test]
+fn a_refusal_arrives_as_its_own_type() -> Result<()> {
+    let mut station = blizzard()?;
+    let turn = station.turn()?.unwrap().id;
+    let flare = card(CY, "Flare", Target::Player(ANN));
+    let error = station.referee.respond(turn, &flare, at(1, 9, 0)).unwrap_err();
+    assert!(matches!(error, stet::Error::Failed(Refusal::NotYourTurn)));
+    assert_eq!(error.to_string(), "it's another player's turn");
+    Ok(())
+}
+
+#[test]
+fn a_bad_argument_is_rejected_and_the_game_goes_on() -> Result<()> {
+    let now = at(1, 9, 0);
+    let alone = Referee::new(&schedules()[..1], ALLOWANCE.into(), now).err().unwrap();
+    assert!(alone.to_string().contains("a game needs at least two players"));
+    let hasty = Referee::new(&schedules(), Duration::ZERO.into(), now).err().unwrap();
+    assert!(hasty.to_string().contains("the allowance has to be more than no time"));
+
+    let mut station = blizzard()?;
+    let backward = Schedule::with_defaults(vec![Period { from: at(1, 23, 0), until: at(1, 2, 0) }]);
+    let error = station.set_schedule(BOB, &backward, now).unwrap_err();
+    assert!(error.to_string().contains("a period can't end before it begins"));
+    assert_eq!(station.alarm()?, Some(at(1, 14, 30)));
+    Ok(())
+}
