@@ -82,7 +82,7 @@ pub Game is Bytes
 
 pub fn Game.new(schedules: [Schedule], allowance: Allowance, now: Moment) -> Game {
   claim result.allowance == allowance and result.pile.effects.is_empty()
-  claim result.hours.size == schedules.size
+  claim result.hours.size == schedules.size and result.changed_at == now
   claim every seat, schedule in schedules {
     every instant: Int {
       result.hours[seat].has(instant) == (instant >= now.micros() and schedule.is_free(instant))

@@ -154,6 +154,7 @@ export fn Referee.advance(edit self, now: Moment) -> Pass? fails Refusal {
       and @game.passed == old @game.passed + [pass.seat]
       and identical(@game.pile, old @game.pile)
       and @game.turn_began == now
+      and @game.changed_at == now
   } else {
     identical(self, old self)
   }
@@ -210,6 +211,7 @@ export fn Referee.set_schedule(edit self, seat: Seat, schedule: Schedule, now: M
       and identical(@game.pile, old @game.pile)
       and @game.passed == old @game.passed
       and @game.turn_began == old @game.turn_began
+      and @game.changed_at == now
   }
 
   claim if fails { identical(self, old self) }
@@ -277,7 +279,7 @@ spec fn Referee.is_out_of_time(self, seat: Seat, now: Moment) -> Bool {
 }
 
 spec fn Referee.begins_round(self, now: Moment) -> Bool {
-  @game.passed.is_empty() and @game.turn_began == now
+  @game.passed.is_empty() and @game.turn_began == now and @game.changed_at == now
 }
 
 spec fn Referee.can_add(self, play: Play, now: Moment) -> Bool {
