@@ -64,7 +64,6 @@ pub fn FreeHours.reschedule(edit self, schedule: Schedule, now: Moment) {
       == if instant < now.micros() { (old self).has(instant) } else { schedule.is_free(instant) }
   }
 
-  proof neighbors_give_order(@periods)
   @periods = periods_before(@periods, now) + free_periods(schedule, now)
 }
 
@@ -76,7 +75,6 @@ pub fn FreeHours.deadline(self, start: Moment, allowance: Allowance) -> Moment? 
       == (@time_between(start.micros(), now) >= allowance.micros())
   }
 
-  proof neighbors_give_order(@periods)
   var left: Duration = allowance
   spec var counted_to = start.micros()
   for index, period in @periods {
@@ -90,39 +88,20 @@ pub fn FreeHours.deadline(self, start: Moment, allowance: Allowance) -> Moment? 
     if period.until <= start { continue }
 
     from = max(period.from, start)
+
+    // The player's clock stands still up to this period, and runs during it.
     proof stands_still(self, start.micros(), counted_to, from.micros())
     if left <= period.until - from {
       deadline = from + left
       proof runs(self, start.micros(), from.micros(), deadline.micros())
-      proof runs(self, start.micros(), from.micros(), deadline.micros() - 1)
-      prove every now: Int {
-        (deadline.micros() <= now) == (@time_between(start.micros(), now) >= allowance.micros())
-      } by {
-        never_goes_back(self, start.micros(), deadline.micros(), now)
-        never_goes_back(self, start.micros(), now, deadline.micros() - 1)
-      }
-
       return deadline
     }
 
-    proof runs(self, start.micros(), from.micros(), period.until.micros())
     left -= period.until - from
     spec counted_to = period.until.micros()
   }
 
-  prove every now: Int { @time_between(start.micros(), now) < allowance.micros() } by {
-    never_goes_back(self, start.micros(), now, counted_to)
-    stands_still(self, start.micros(), counted_to, max(now, counted_to))
-  }
-
   none
-}
-
-proof fn neighbors_give_order(periods: [Period]) {
-  require every i in 1..periods.size { periods[i - 1].until <= periods[i].from }
-  claim is_in_order(periods)
-
-  if periods.size > 1 { neighbors_give_order(periods[..periods.size - 1]) }
 }
 
 proof fn stands_still(hours: FreeHours, start: Int, from: Int, until: Int) {
@@ -133,10 +112,6 @@ proof fn stands_still(hours: FreeHours, start: Int, from: Int, until: Int) {
 proof fn runs(hours: FreeHours, start: Int, from: Int, until: Int) {
   require start <= from <= until, every instant in from..until { hours.has(instant) }
   claim hours.time_between(start, until) == hours.time_between(start, from) + until - from
-}
-
-proof fn never_goes_back(hours: FreeHours, start: Int, a: Int, b: Int) {
-  claim if a <= b { hours.time_between(start, a) <= hours.time_between(start, b) }
 }
 
 fn periods_before(periods: [Period], end: Moment) -> List<Period> {
@@ -162,8 +137,6 @@ fn free_periods(schedule: Schedule, start: Moment) -> List<Period> {
 
   free = schedule.free.sorted_by(period => period.from)
   shifts = schedule.shifts.sorted_by(shift => shift.from)
-  prove every instant: Int { covers(free, instant) == covers(schedule.free, instant) }
-  prove every instant: Int { covers(shifts, instant) == covers(schedule.shifts, instant) }
 
   var found = List<Period>(), at = start, next_free = 0, next_shift = 0
   while free.get(next_free) is some(period) {
@@ -171,7 +144,6 @@ fn free_periods(schedule: Schedule, start: Moment) -> List<Period> {
     invariant every i in 0..next_free { free[i].until <= at }
     invariant every i in 0..next_shift { shifts[i].until <= at }
     invariant every earlier in found { start <= earlier.from and earlier.until <= at }
-    invariant is_in_order(found)
     invariant every instant: Int {
       covers(found, instant)
         == (start.micros() <= instant < at.micros()
