@@ -22,3 +22,25 @@
    running out of time, or what I hold.
 6. I'm always asked, unless I've passed or my own instruction says to pass.
 7. A report that's refused changes nothing, and a restart loses nothing that was saved.
+
+## Other rules
+- Any player may play on an empty pile, as far as the referee is concerned. Only the caller knows
+  whose go it is.
+- A player who has passed, by hand or by instruction, may still respond until the pass is announced.
+- A response that comes after the deadline counts if the pass hasn't been announced yet, so that an
+  outage doesn't cost a player their answer.
+- A turn begins when the one before it is announced to be over, and not at that one's deadline. So a
+  caller that wakes late announces one pass, and the next player gets their whole allowance.
+- Each turn has a fresh allowance. Unused time isn't saved up.
+- A response or a pass names its turn, and is refused in any other.
+- A player with no instruction is always asked. An instruction stands until it's replaced, and a new
+  one applies to the turn in progress.
+- An instruction looks at the whole pile, including the player's own cards, and not only at the top.
+- A question may be sent while its player is working or asleep. Their time doesn't run until they're
+  free.
+- A shift overrides free hours. A new schedule replaces all of the old one from then on, so it has to
+  repeat the periods that still stand.
+- A card may only target a seat at the table or an effect that's on the pile. An effect whose target
+  has since gone still resolves, and canceling what has gone does nothing.
+- A report that's dated before the game's latest change is refused. So after one that's wrongly dated
+  far ahead, the caller has to restore an earlier save.
