@@ -1,5 +1,5 @@
-// The proof that secrets never show. It compares two whole games, so it can't be a claim on one
-// call. None of this is part of the library.
+// The rules that are about a whole game, and so can't be claims on one call. None of this is part
+// of the library.
 
 import ./game { Pass, Refusal, TurnId }
 import ./hours { Schedule }
@@ -58,4 +58,44 @@ pub fn secrets_never_show(edit told: Referee, edit untold: Referee, reports: [Re
 
 fn look_alike(a: Referee, b: Referee) -> Bool {
   a.status() == b.status() and a.pile() == b.pile() and a.passed() == b.passed()
+}
+
+// No two cards get the same id, however many piles come and go.
+pub fn ids_are_never_reused(edit referee: Referee, reports: [Report]) -> Bool {
+  claim result
+
+  var given = referee.pile().map(effect => effect.id)
+  for report in reports {
+    invariant every id in given { referee.has_given_out(id) }
+
+    if answer(edit referee, report) is :added(id) {
+      if given.has(id) { return false }
+      given.push(id)
+    }
+  }
+
+  true
+}
+
+// Once an effect has resolved, a repeat of that report is refused, whatever has happened since.
+pub fn nothing_resolves_twice(
+  edit referee: Referee,
+  effect: EffectId,
+  cancels: [EffectId],
+  now: Moment,
+  later: [Report],
+) -> Bool {
+  claim result
+
+  _ = referee.resolve(effect, cancels, now) catch _ { return true }
+  for report in later {
+    invariant referee.has_given_out(effect) and not referee.has_on_pile(effect)
+
+    given = answer(edit referee, report)
+    if report is :resolve(again, _, _) and again == effect and given is not :refused(_) {
+      return false
+    }
+  }
+
+  true
 }

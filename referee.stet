@@ -31,6 +31,13 @@ pub type Referee {
         and identical(@game.pile, old @game.pile)
         and @game.passed == old @game.passed)
   }
+  // An effect that has left the pile never comes back, and no other effect gets its id.
+  claim every pub method { @game.pile.played >= old @game.pile.played }
+  claim every pub method {
+    every effect in @game.pile.effects {
+      (old @game.pile.effects).has(effect) or Int(effect.id) > old @game.pile.played
+    }
+  }
   // Only a player's schedule changes their time.
   claim every pub method { @game.allowance == old @game.allowance }
   claim every pub method except [set_schedule] { identical(@game.hours, old @game.hours) }
@@ -265,6 +272,12 @@ pub spec fn Referee.differs_only_in_secrets(self, other: Referee) -> Bool {
   identical(@game, other.game)
 }
 
+pub spec fn Referee.has_given_out(self, id: EffectId) -> Bool { Int(id) <= @game.pile.played }
+
+pub spec fn Referee.has_on_pile(self, id: EffectId) -> Bool {
+  any effect in @game.pile.effects { effect.id == id }
+}
+
 spec fn Referee.has_everyone_passed(self) -> Bool {
   every seat in 0..@game.hours.size { @game.passed.has(seat) }
 }
@@ -286,7 +299,7 @@ spec fn Referee.can_add(self, play: Play, now: Moment) -> Bool {
   now >= @game.changed_at and play.seat < @game.hours.size and every target in play.targets {
     match target {
       :player(seat) => seat < @game.hours.size
-      :effect(id) => any effect in @game.pile.effects { effect.id == id }
+      :effect(id) => @has_on_pile(id)
     }
   }
 }

@@ -59,6 +59,23 @@ test "nobody can pass for another player, or leave an instruction about a strang
   expect referee.question()?.seat == bob
 }
 
+fn Referee.wait_out_round(edit self) {
+  while @status() is :waiting(Turn { deadline: some(deadline), .. }) { _ = @advance(deadline) }
+}
+
+test "a repeated report from an earlier pile isn't taken for a new card's" {
+  var referee = blizzard_referee()
+  referee.wait_out_round()
+  _ = referee.resolve(EffectId(1), [], hour(3))
+  if each(false, true) { referee = Referee.restore(referee.save()) }
+
+  flare = Play { seat: ann, card: "Flare" }
+  expect referee.play(flare, hour(3)) == EffectId(2)
+  expect referee.respond(TurnId(1), Play { ..flare, seat: bob }, hour(3)) fails :turn_is_over
+  referee.wait_out_round()
+  expect referee.resolve(EffectId(1), [], hour(6)) fails :not_ready_to_resolve
+}
+
 test "a restored game keeps its turn and its secrets" {
   var before = blizzard_referee()
   before.pass(TurnId(1), bob)
