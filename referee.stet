@@ -189,7 +189,15 @@ export fn Referee.resolve(
 
   claim if succeeds {
     @game.pile.effects == before[..before.size - 1].filter(other => not cancels.has(other.id))
+      and result.canceled == before[..before.size - 1].filter(other => cancels.has(other.id))
       and @begins_round(now)
+  }
+
+  // No card vanishes without the table hearing of it, and none that it hears of is still in play.
+  claim if succeeds {
+    every other in before {
+      @has_on_pile(other.id) != (other == result.effect or result.canceled.has(other))
+    }
   }
 
   claim if fails { identical(self, old self) }

@@ -76,6 +76,21 @@ test "a repeated report from an earlier pile isn't taken for a new card's" {
   expect referee.resolve(EffectId(1), [], hour(6)) fails :not_ready_to_resolve
 }
 
+test "a resolution names every effect that it canceled, once each and in the pile's order" {
+  var referee = blizzard_referee()
+  for seat in [bob, cy, ann, bob] {
+    turn = referee.question() else panic("nobody is asked")
+    _ = referee.respond(turn.id, Play { seat, card: "Shelter" }, hour(0))
+  }
+
+  before = referee.pile()
+  referee.wait_out_round()
+  cancels = [4, 1, 5, 2, 4, 9].map(id => EffectId(id))
+  resolution = referee.resolve(EffectId(5), cancels, hour(3))
+  expect resolution == Resolution { effect: before[4], canceled: [before[0], before[1], before[3]] }
+  expect referee.pile() == [before[2]]
+}
+
 test "a restored game keeps its turn and its secrets" {
   var before = blizzard_referee()
   before.pass(TurnId(1), bob)
