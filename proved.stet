@@ -99,3 +99,23 @@ pub fn nothing_resolves_twice(
 
   true
 }
+
+// Once a turn has ended, a response or a pass that names it is refused for the rest of the game.
+pub fn late_messages_are_refused(edit referee: Referee, reports: [Report]) -> Bool {
+  claim result
+
+  var ended = List<TurnId>()
+  for report in reports {
+    invariant every turn in ended { referee.is_over(turn) }
+
+    before = referee.status()
+    given = answer(edit referee, report)
+    if report is :respond(turn, _, _) | :pass(turn, _) and ended.has(turn) {
+      if given is not :refused(_) { return false }
+    }
+
+    if before is :waiting(turn) and given is :added(_) | :passed(some(_)) { ended.push(turn.id) }
+  }
+
+  true
+}

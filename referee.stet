@@ -25,11 +25,13 @@ pub type Referee {
   claim every pub method except [pass] { @turn_passed_by_hand == old @turn_passed_by_hand }
   // A pass by hand can't carry over to a later turn, since each turn has a higher number.
   claim if @turn_passed_by_hand is some(turn) { Int(turn) <= @game.turn_number }
+  // A turn keeps its id and its start until the pile changes or its pass is announced.
   claim every pub method {
-    @game.turn_number > old @game.turn_number
-      or (@game.turn_number == old @game.turn_number
-        and identical(@game.pile, old @game.pile)
-        and @game.passed == old @game.passed)
+    if identical(@game.pile, old @game.pile) and @game.passed == old @game.passed {
+      @game.turn_number == old @game.turn_number and @game.turn_began == old @game.turn_began
+    } else {
+      @game.turn_number > old @game.turn_number
+    }
   }
   // An effect that has left the pile never comes back, and no other effect gets its id.
   claim every pub method { @game.pile.played >= old @game.pile.played }
@@ -225,8 +227,15 @@ export fn Referee.set_schedule(edit self, seat: Seat, schedule: Schedule, now: M
     identical(@game.hours, (old @game.hours).with_item_at(seat, @game.hours[seat]))
       and identical(@game.pile, old @game.pile)
       and @game.passed == old @game.passed
+      and @game.turn_number == old @game.turn_number
       and @game.turn_began == old @game.turn_began
       and @game.changed_at == now
+  }
+
+  // Nobody loses their turn or is asked again, and nobody's deadline moves but this player's.
+  claim @question()?.id == (old self).question()?.id
+  claim if (old self).status() is :waiting(turn) {
+    @is_turn_of(turn.id, turn.seat) and (turn.seat == seat or @status() == (old self).status())
   }
 
   claim if fails { identical(self, old self) }
@@ -289,6 +298,8 @@ pub spec fn Referee.has_on_pile(self, id: EffectId) -> Bool {
 spec fn Referee.has_everyone_passed(self) -> Bool {
   every seat in 0..@game.hours.size { @game.passed.has(seat) }
 }
+
+pub spec fn Referee.is_over(self, turn: TurnId) -> Bool { Int(turn) < @game.turn_number }
 
 spec fn Referee.is_turn_of(self, turn: TurnId, seat: Seat) -> Bool {
   Int(turn) == @game.turn_number and @game.seat_in_turn() == seat

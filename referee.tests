@@ -51,6 +51,20 @@ test "a pass by hand is for one turn, and its player may change their mind" {
   expect referee.pass(TurnId(1), bob) fails :turn_is_over
 }
 
+test "a new schedule leaves the turn in progress as it is, however many have passed" {
+  var referee = Referee.new(List.filled(7, always_free()), 1h, hour(0))
+  _ = referee.play(Play { seat: ann, card: "Blizzard" }, hour(0))
+  passes = each(0..7)
+  for n in 1..=passes { _ = referee.advance(hour(n)) }
+  turn = referee.question() else panic("nobody is asked")
+  referee.pass(turn.id, turn.seat)
+
+  now = hour(passes) + 10m
+  referee.set_schedule(each(0..7), always_free(), now)
+  expect referee.status() == :waiting(turn) and referee.question() is none
+  expect referee.respond(turn.id, Play { seat: turn.seat, card: "Shelter" }, now) == EffectId(2)
+}
+
 test "nobody can pass for another player, or leave an instruction about a stranger" {
   var referee = blizzard_referee()
   expect referee.pass(TurnId(1), cy) fails :not_your_turn
