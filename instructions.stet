@@ -31,6 +31,13 @@ pub fn Instruction.asks(self, seat: Seat, pile: [Effect]) -> Bool {
   }
 }
 
+// Returns the first seat that it names which a table of `seats` players doesn't have.
+pub fn Instruction.first_stranger(self, seats: Size) -> Seat? {
+  :pass_unless(triggers) = self else return none
+  found = try triggers.first_where(trigger => trigger is :played_by(other) and other >= seats)
+  if found is :played_by(other) { other } else { none }
+}
+
 fn sets_off(effect: Effect, trigger: Trigger, seat: Seat, pile: [Effect]) -> Bool {
   match trigger {
     :targeted => effect.play.targets.any(target => belongs_to(target, seat, pile))

@@ -48,9 +48,15 @@ pub fn secrets_never_show(edit told: Referee, edit untold: Referee, reports: [Re
     invariant told.differs_only_in_secrets(untold)
 
     given = answer(edit told, report)
-    is_secret = report is :pass(_, _) | :set_instruction(_, _)
-    if not is_secret and given != answer(edit untold, report) { return false }
-    if not look_alike(told, untold) { return false }
+    expected = if report is :pass(_, _) | :set_instruction(_, _) {
+      // A player could probe with one of these, so even its refusal mustn't depend on a secret.
+      var spare = copy untold
+      answer(edit spare, report)
+    } else {
+      answer(edit untold, report)
+    }
+
+    if given != expected or not look_alike(told, untold) { return false }
   }
 
   true

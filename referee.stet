@@ -23,6 +23,10 @@ pub type Referee {
   // An instruction stands until its player replaces it, and only a player can pass by hand.
   claim every pub method except [set_instruction] { @instructions == old @instructions }
   claim every pub method except [pass] { @turn_passed_by_hand == old @turn_passed_by_hand }
+  // A call that's added to this list also belongs in proved.stet's `Report`.
+  claim every pub method except [play, respond, advance, resolve, set_schedule] {
+    identical(@game, old @game)
+  }
   // A pass by hand can't carry over to a later turn, since each turn has a higher number.
   claim if @turn_passed_by_hand is some(turn) { Int(turn) <= @game.turn_number }
   // A turn keeps its id and its start until the pile changes or its pass is announced.
@@ -258,12 +262,7 @@ export fn Referee.set_instruction(edit self, seat: Seat, instruction: Instructio
   claim identical(@game, old @game)
 
   @game.check_seat(seat)
-  if instruction is :pass_unless(triggers) {
-    for trigger in triggers {
-      if trigger is :played_by(other) { @game.check_seat(other) }
-    }
-  }
-
+  if instruction.first_stranger(@game.hours.size) is some(other) { fail :no_such_seat(other) }
   @instructions[seat] = instruction
 }
 

@@ -36,6 +36,7 @@ test "a pass looks the same by hand, by instruction and by silence" {
   }
 
   expect referee.status() == blizzard_referee().status() and referee.passed().is_empty()
+  expect referee.pass(TurnId(1), cy) fails :not_your_turn
   expect referee.advance(hour(1) - 1us) is none
   expect referee.advance(hour(1)) == Pass { turn: TurnId(1), seat: bob }
 }
