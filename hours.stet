@@ -114,6 +114,14 @@ proof fn runs(hours: FreeHours, start: Int, from: Int, until: Int) {
   claim hours.time_between(start, until) == hours.time_between(start, from) + until - from
 }
 
+// A player's clock never runs faster than a real one, and never runs unless they're free.
+pub proof fn counts_real_time(hours: FreeHours, from: Int, until: Int) {
+  claim hours.time_between(from, until) <= max(until - from, 0)
+  claim if hours.time_between(from, until) > 0 {
+    any instant in from..until { hours.has(instant) }
+  }
+}
+
 fn periods_before(periods: [Period], end: Moment) -> List<Period> {
   proved require is_in_order(periods)
   claim is_in_order(result)
@@ -150,6 +158,12 @@ fn free_periods(schedule: Schedule, start: Moment) -> List<Period> {
           and covers(free, instant)
           and not covers(shifts, instant))
     }
+
+    decreases (
+      free.size - next_free,
+      shifts.size - next_shift,
+      max((free.get(next_free)?.until else at).micros() - at.micros(), 0),
+    )
 
     if period.until <= at {
       next_free += 1

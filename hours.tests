@@ -41,6 +41,14 @@ test "an allowance that just fits ends with its period" {
   expect evening_deadline(0, 2h + 1us) == hour(42) + 1us
 }
 
+test "the widest period and the longest allowance don't overflow" {
+  (first, last) = (Moment.from_seconds(-560_000_000_000), Moment.from_seconds(560_000_000_000))
+  hours = FreeHours.new(Schedule { free: [Period { from: first, until: last }] }, first)
+  expect hours.deadline(first, last - first) == last
+  expect hours.deadline(first + 1us, last - first) is none
+  expect hours.deadline(last - 1us, Duration.from_ms(Int.max_value())) is none
+}
+
 test "there's no deadline if the free hours run out first" {
   expect evening_deadline(19, 3h) == hour(44)
   expect evening_deadline(19, 3h + 1us) is none

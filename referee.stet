@@ -4,11 +4,12 @@
 // `status`, which says what the game is waiting for, and `question`, which says whom to ask.
 
 must only panic explicitly
+must terminate
 
 import bytes { Bytes }
 
 import ./game { Game, Pass, Refusal, Status, Turn, TurnId }
-import ./hours { Allowance, Schedule }
+import ./hours { Allowance, Schedule, counts_real_time }
 import ./instructions { Instruction }
 import ./pile { Effect, EffectId, Play, Resolution, Seat }
 
@@ -170,6 +171,18 @@ export fn Referee.advance(edit self, now: Moment) -> Pass? fails Refusal {
       and @game.changed_at == now
   } else {
     identical(self, old self)
+  }
+
+  // Whatever the schedules say, nobody is hurried, and nobody passes who was never free to answer.
+  claim if succeeds and result is some(pass) {
+    now - old @game.turn_began >= @game.allowance
+      and any instant in (old @game.turn_began).micros()..now.micros() {
+        @game.hours[pass.seat].has(instant)
+      }
+  }
+
+  proof if @game.seat_in_turn() is some(seat) {
+    counts_real_time(@game.hours[seat], @game.turn_began.micros(), now.micros())
   }
 
   @game.advance(now)
