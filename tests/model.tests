@@ -3,12 +3,12 @@
 
 import random
 
+import ../game { Pass, Status, Turn, TurnId }
 import ../helpers { between, hour }
 import ../hours { Schedule }
-import ../pile { EffectId, Play }
+import ../pile { Effect, EffectId, Play, Resolution }
 import ../referee { Referee }
 
-data Card { id: EffectId, owner: Size, target: Size }
 data Span { from: Int, until: Int }
 data Player { free: List<Span> = [], shifts: List<Span> = [], passes_unless_targeted: Bool = false }
 
@@ -16,10 +16,14 @@ data Model {
   players: List<Player>,
   allowance: Int,
   now: Int = 0,
-  pile: List<Card> = [],
+  pile: List<Effect> = [],
+  cards_played: Int = 0,
+  passed: List<Size> = [],
   // Who has still to pass, starting with the player whose turn it is.
   queue: List<Size> = [],
+  turn: Int = 0,
   stopwatch: Int = 0,
+  ran_out_at: Int = 0,
   has_passed_by_hand: Bool = false,
 }
 
@@ -35,31 +39,63 @@ fn Player.schedule(self) -> Schedule {
   }
 }
 
-fn Model.ask_everyone_again(edit self) {
-  (@queue, @stopwatch, @has_passed_by_hand) = ([], 0, false)
-  top = @pile.last() else return
-  for seat in top.owner + 1..@players.size { @queue.push(seat) }
-  for seat in 0..=top.owner { @queue.push(seat) }
+fn Model.begin_turn(edit self) {
+  (@turn, @stopwatch, @has_passed_by_hand) = (@turn + 1, 0, false)
 }
 
-// Lets an hour go by, and returns whose pass is announced at its end.
-fn Model.tick(edit self) -> Size? {
-  if @queue.first() is some(seat) and @players[seat].is_free(@now) { @stopwatch += 1 }
+fn Model.ask_everyone_again(edit self) {
+  @begin_turn()
+  (@queue, @passed) = ([], [])
+  top = @pile.last() else return
+  for seat in top.play.seat + 1..@players.size { @queue.push(seat) }
+  for seat in 0..=top.play.seat { @queue.push(seat) }
+}
+
+// Lets an hour go by, whether or not the caller is awake.
+fn Model.tick(edit self) {
+  if @queue.first() is some(seat) and @players[seat].is_free(@now) {
+    @stopwatch += 1
+    if @stopwatch == @allowance { @ran_out_at = @now + 1 }
+  }
+
   @now += 1
+}
+
+fn Model.announce(edit self) -> Pass? {
   if @stopwatch < @allowance { return none }
 
-  (@stopwatch, @has_passed_by_hand) = (0, false)
-  @queue.remove(0)
+  pass = Pass { turn: TurnId(@turn), seat: @queue.remove(0) }
+  @passed.push(pass.seat)
+  @begin_turn()
+  pass
 }
 
-fn Model.whom_to_ask(self) -> Size? {
+// Runs a copy of the stopwatch on, until the time is up or the player's free hours are.
+fn Model.deadline(self) -> Int? {
   seat = try @queue.first()
-  if @has_passed_by_hand { return none }
-  if @players[seat].passes_unless_targeted and not @pile.any(card => card.target == seat) {
+  var future = copy self
+  while future.stopwatch < @allowance {
+    if @players[seat].free.all(span => span.until <= future.now) { return none }
+    future.tick()
+  }
+
+  future.ran_out_at
+}
+
+fn Model.status(self) -> Status {
+  effect = @pile.last() else return :idle
+  seat = @queue.first() else return :ready(effect)
+  :waiting(Turn { id: TurnId(@turn), seat, effect, deadline: @deadline().map(n => hour(n)) })
+}
+
+fn Model.question(self) -> Turn? {
+  :waiting(turn) = @status() else return none
+  is_targeted = @pile.any(effect => effect.play.targets.has(:player(turn.seat)))
+  if @has_passed_by_hand or (@players[turn.seat].passes_unless_targeted and not is_targeted) {
     return none
   }
 
-  seat
+  turn
 }
 
 fn random_spans(edit rng: random.Rng, now: Int, longest: Int) -> List<Span> {
@@ -70,7 +106,9 @@ fn random_spans(edit rng: random.Rng, now: Int, longest: Int) -> List<Span> {
 }
 
 fn play_a_card(edit rng: random.Rng, edit referee: Referee, edit model: Model) {
-  (seat, target) = (rng.below(model.players.size), rng.below(model.players.size))
+  anyone = rng.below(model.players.size)
+  seat = if rng.below(4) == 0 { anyone } else { model.queue.first() else anyone }
+  target = rng.below(model.players.size)
   play = Play { seat, card: "Blizzard", targets: [:player(target)] }
   is_allowed = model.pile.is_empty() or model.queue.first() == seat
 
@@ -82,8 +120,9 @@ fn play_a_card(edit rng: random.Rng, edit referee: Referee, edit model: Model) {
     return
   }
 
-  expect is_allowed
-  model.pile.push(Card { id, owner: seat, target })
+  model.cards_played += 1
+  expect is_allowed and id == EffectId(model.cards_played)
+  model.pile.push(Effect { id, play })
   model.ask_everyone_again()
 }
 
@@ -94,24 +133,36 @@ fn resolve_the_top(edit rng: random.Rng, edit referee: Referee, edit model: Mode
     return
   }
 
-  canceled = model.pile[rng.below(model.pile.size)].id
-  expect referee.resolve(top.id, [canceled], hour(model.now)).effect.id == top.id
-  model.pile.retain(card => card.id != top.id and card.id != canceled)
+  // These may repeat, and may name the top effect, one that has gone or one that never was.
+  cancels = List.filled_by(rng.below(6), _ => EffectId(model.cards_played + 1 - rng.below(8)))
+  var expected = Resolution { effect: model.pile.remove(model.pile.size - 1), canceled: [] }
+  for effect in replace(edit model.pile, []) {
+    if cancels.has(effect.id) { expected.canceled.push(effect) } else { model.pile.push(effect) }
+  }
+
+  expect referee.resolve(top.id, cancels, hour(model.now)) == expected
   model.ask_everyone_again()
+}
+
+fn declare_hours(edit rng: random.Rng, edit referee: Referee, edit model: Model, seat: Size) {
+  edit player = model.players[seat]
+  player.free = random_spans(edit rng, model.now, 30)
+  player.shifts = random_spans(edit rng, model.now, 4)
+  referee.set_schedule(seat, player.schedule(), hour(model.now))
 }
 
 fn take_a_step(edit rng: random.Rng, edit referee: Referee, edit model: Model) {
   seat = rng.below(model.players.size)
-  edit player = model.players[seat]
   match rng.below(20) {
-    0 => play_a_card(edit rng, edit referee, edit model)
-    1..=3 => resolve_the_top(edit rng, edit referee, edit model)
-    4..=7 => {
-      player.free = random_spans(edit rng, model.now, 30)
-      player.shifts = random_spans(edit rng, model.now, 4)
-      referee.set_schedule(seat, player.schedule(), hour(model.now))
+    // Cards come in flurries, so that piles grow tall and still have time to empty.
+    0 => if model.pile.size < 3 or rng.below(8) == 0 {
+      for _ in 0..=rng.below(4) { play_a_card(edit rng, edit referee, edit model) }
     }
+    1..=3 => resolve_the_top(edit rng, edit referee, edit model)
+    4..=6 => declare_hours(edit rng, edit referee, edit model, seat)
+    7 => declare_hours(edit rng, edit referee, edit model, model.queue.first() else seat)
     8 => {
+      edit player = model.players[seat]
       player.passes_unless_targeted = not player.passes_unless_targeted
       referee.set_instruction(
         seat,
@@ -123,29 +174,38 @@ fn take_a_step(edit rng: random.Rng, edit referee: Referee, edit model: Model) {
       model.has_passed_by_hand = true
     }
     10 => referee = Referee.restore(referee.save())
+    // The caller oversleeps, so other reports may arrive after the deadline.
+    11 => for _ in 0..=rng.below(8) { model.tick() }
+    12..=15 => {
+      deadline = model.deadline() else model.now
+      while model.now < deadline { model.tick() }
+      expect referee.advance(hour(model.now)) == model.announce()
+    }
     else => {
-      passer = model.tick()
-      expect referee.advance(hour(model.now))?.seat == passer
+      model.tick()
+      expect referee.advance(hour(model.now)) == model.announce()
     }
   }
 }
 
-type Players = Int where 2 <= it <= 4
+type Players = Int where 2 <= it <= 9
 type Hours = Int where 1 <= it <= 3
 
 test "the referee agrees with a plain model" (seed: u64, players: Players, allowance: Hours) {
   var rng = random.new(seed)
-  var model = Model { players: List.filled(players, Player {}), allowance }
-  var referee = Referee.new(model.players.map(player => player.schedule()), allowance * 1h, hour(0))
+  var model = Model {
+    players: List.filled_by(players, _ => Player {
+      free: random_spans(edit rng, 0, 30),
+      shifts: random_spans(edit rng, 0, 4),
+    }),
+    allowance,
+  }
 
-  for _ in 0..400 {
+  var referee = Referee.new(model.players.map(player => player.schedule()), allowance * 1h, hour(0))
+  for _ in 0..800 {
     take_a_step(edit rng, edit referee, edit model)
-    expect referee.pile().map(effect => effect.id) == model.pile.map(card => card.id)
-    expect referee.question()?.seat == model.whom_to_ask()
-    match referee.status() {
-      :idle => expect model.pile.is_empty()
-      :waiting(turn) => expect model.queue.first() == turn.seat
-      :ready(effect) => expect model.queue.is_empty() and model.pile.last()?.id == effect.id
-    }
+    expect referee.pile() == model.pile and referee.passed() == model.passed
+    expect referee.status() == model.status()
+    expect referee.question() == model.question()
   }
 }
