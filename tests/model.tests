@@ -6,11 +6,17 @@ import random
 import ../game { Pass, Status, Turn, TurnId }
 import ../helpers { between, hour }
 import ../hours { Schedule }
-import ../pile { Effect, EffectId, Play, Resolution }
+import ../instructions { Instruction, Trigger }
+import ../pile { Effect, EffectId, Play, Resolution, Target }
 import ../referee { Referee }
 
 data Span { from: Int, until: Int }
-data Player { free: List<Span> = [], shifts: List<Span> = [], passes_unless_targeted: Bool = false }
+
+data Player {
+  free: List<Span> = [],
+  shifts: List<Span> = [],
+  instruction: Instruction = :always_ask,
+}
 
 data Model {
   players: List<Player>,
@@ -88,14 +94,53 @@ fn Model.status(self) -> Status {
   :waiting(Turn { id: TurnId(@turn), seat, effect, deadline: @deadline().map(n => hour(n)) })
 }
 
-fn Model.question(self) -> Turn? {
-  :waiting(turn) = @status() else return none
-  is_targeted = @pile.any(effect => effect.play.targets.has(:player(turn.seat)))
-  if @has_passed_by_hand or (@players[turn.seat].passes_unless_targeted and not is_targeted) {
-    return none
+// Lists every trigger that the pile sets off for this seat.
+fn Model.alarms(self, seat: Size) -> List<Trigger> {
+  var mine: List<Target> = [:player(seat)], alarms = List<Trigger>()
+  for effect in @pile {
+    alarms.push(:played_by(effect.play.seat))
+    for tag in effect.play.tags { alarms.push(:tagged(tag)) }
+    if effect.play.targets.any(target => mine.has(target)) { alarms.push(:targeted) }
+    if effect.play.seat == seat { mine.push(:effect(effect.id)) }
   }
 
-  turn
+  alarms
+}
+
+fn Model.question(self) -> Turn? {
+  :waiting(turn) = @status() else return none
+  if @has_passed_by_hand { return none }
+  :pass_unless(triggers) = @players[turn.seat].instruction else return turn
+  if @alarms(turn.seat).any(alarm => triggers.has(alarm)) { turn } else { none }
+}
+
+const tags: List<Text> = ["attack", "Attack", "attacker", "trade", ""]
+
+fn random_tag(edit rng: random.Rng) -> Text { tags[rng.below(tags.size)] }
+
+fn random_play(edit rng: random.Rng, model: Model, seat: Size) -> Play {
+  var play = Play { seat, card: "card {rng.below(100)}" }
+  for _ in 0..rng.below(3) { play.tags.push(random_tag(edit rng)) }
+  for _ in 0..rng.below(3) {
+    play.targets.push(
+      if model.pile.is_empty() or rng.below(2) == 0 {
+        :player(rng.below(model.players.size))
+      } else {
+        :effect(model.pile[rng.below(model.pile.size)].id)
+      }
+    )
+  }
+
+  play
+}
+
+fn random_instruction(edit rng: random.Rng, players: Size) -> Instruction {
+  if rng.below(4) == 0 { return :always_ask }
+  :pass_unless(List.filled_by(rng.below(4), _ => match rng.below(3) {
+    0 => Trigger.targeted
+    1 => Trigger.played_by(rng.below(players))
+    else => Trigger.tagged(random_tag(edit rng))
+  }))
 }
 
 fn random_spans(edit rng: random.Rng, now: Int, longest: Int) -> List<Span> {
@@ -108,8 +153,7 @@ fn random_spans(edit rng: random.Rng, now: Int, longest: Int) -> List<Span> {
 fn play_a_card(edit rng: random.Rng, edit referee: Referee, edit model: Model) {
   anyone = rng.below(model.players.size)
   seat = if rng.below(4) == 0 { anyone } else { model.queue.first() else anyone }
-  target = rng.below(model.players.size)
-  play = Play { seat, card: "Blizzard", targets: [:player(target)] }
+  play = random_play(edit rng, model, seat)
   is_allowed = model.pile.is_empty() or model.queue.first() == seat
 
   id = match referee.status() {
@@ -162,12 +206,9 @@ fn take_a_step(edit rng: random.Rng, edit referee: Referee, edit model: Model) {
     4..=6 => declare_hours(edit rng, edit referee, edit model, seat)
     7 => declare_hours(edit rng, edit referee, edit model, model.queue.first() else seat)
     8 => {
-      edit player = model.players[seat]
-      player.passes_unless_targeted = not player.passes_unless_targeted
-      referee.set_instruction(
-        seat,
-        if player.passes_unless_targeted { :pass_unless([:targeted]) } else { :always_ask },
-      )
+      instruction = random_instruction(edit rng, model.players.size)
+      referee.set_instruction(seat, instruction)
+      model.players[seat].instruction = instruction
     }
     9 => if referee.status() is :waiting(turn) {
       referee.pass(turn.id, turn.seat)
