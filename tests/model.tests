@@ -3,11 +3,12 @@
 
 import random
 
-import ../game { Pass, Status, Turn, TurnId }
+import ../game { Pass, Refusal, Status, Turn, TurnId }
 import ../helpers { between, hour }
 import ../hours { Schedule }
 import ../instructions { Instruction, Trigger }
 import ../pile { Effect, EffectId, Play, Resolution, Target }
+import ../proved { Report, answer }
 import ../referee { Referee }
 
 data Span { from: Int, until: Int }
@@ -22,6 +23,7 @@ data Model {
   players: List<Player>,
   allowance: Int,
   now: Int = 0,
+  changed_at: Int = 0,
   pile: List<Effect> = [],
   cards_played: Int = 0,
   passed: List<Size> = [],
@@ -47,6 +49,7 @@ fn Player.schedule(self) -> Schedule {
 
 fn Model.begin_turn(edit self) {
   (@turn, @stopwatch, @has_passed_by_hand) = (@turn + 1, 0, false)
+  @changed_at = @now
 }
 
 fn Model.ask_everyone_again(edit self) {
@@ -193,11 +196,80 @@ fn declare_hours(edit rng: random.Rng, edit referee: Referee, edit model: Model,
   player.free = random_spans(edit rng, model.now, 30)
   player.shifts = random_spans(edit rng, model.now, 4)
   referee.set_schedule(seat, player.schedule(), hour(model.now))
+  model.changed_at = model.now
+}
+
+// Returns reports that each have one thing wrong with them, and why each should be refused.
+fn mistakes(edit rng: random.Rng, model: Model) -> List<(Report, Refusal)> {
+  (now, too_early) = (hour(model.now), hour(model.changed_at) - 1us)
+  seat = model.queue.first() else rng.below(model.players.size)
+  (stranger, turn) = (model.players.size + rng.below(2), TurnId(model.turn))
+  (play, schedule) = (random_play(edit rng, model, seat), model.players[seat].schedule())
+  other_turn = TurnId(model.turn + [-model.players.size, -1, 1][rng.below(3)])
+  effect = EffectId(rng.below(model.cards_played + 2))
+
+  var found: List<(Report, Refusal)> = [
+    (:advance(too_early), :clock_went_back),
+    (:set_schedule(seat, schedule, too_early), :clock_went_back),
+    (:set_schedule(stranger, schedule, now), :no_such_seat(stranger)),
+    (:set_instruction(stranger, :always_ask), :no_such_seat(stranger)),
+    (
+      :set_instruction(seat, :pass_unless([:targeted, :played_by(stranger)])),
+      :no_such_seat(stranger),
+    ),
+    (:respond(other_turn, play, now), :turn_is_over),
+    (:pass(other_turn, seat), :turn_is_over),
+  ]
+
+  var bad_cards: List<(Play, Moment, Refusal)> = [
+    (play, too_early, :clock_went_back),
+    (Play { ..play, targets: play.targets + [:player(stranger)] }, now, :no_such_seat(stranger)),
+  ]
+
+  if model.pile.all(each => each.id != effect) {
+    aimed = Play { ..play, targets: play.targets + [:effect(effect)] }
+    bad_cards.push((aimed, now, :not_on_pile(effect)))
+  }
+
+  if model.pile.last()?.id != effect {
+    found.push((:resolve(effect, [], now), :not_ready_to_resolve))
+  }
+
+  if not model.pile.is_empty() { found.push((:play(play, now), :pile_in_use)) }
+  if model.queue.is_empty() {
+    found.push((:respond(turn, play, now), :turn_is_over))
+    found.push((:pass(turn, seat), :turn_is_over))
+  }
+
+  match model.status() {
+    :idle => {
+      found.push((:play(Play { ..play, seat: stranger }, now), :no_such_seat(stranger)))
+      for (card, time, why) in bad_cards { found.push((:play(card, time), why)) }
+    }
+    :waiting(_) => {
+      other = (seat + 1 + rng.below(model.players.size - 1)) % model.players.size
+      found.push((:respond(turn, Play { ..play, seat: other }, now), :not_your_turn))
+      found.push((:pass(turn, other), :not_your_turn))
+      for (card, time, why) in bad_cards { found.push((:respond(turn, card, time), why)) }
+    }
+    :ready(top) => found.push((:resolve(top.id, [], too_early), :clock_went_back))
+  }
+
+  found
+}
+
+fn make_mistakes(edit rng: random.Rng, edit referee: Referee, model: Model) {
+  before = referee.save()
+  for (report, why) in mistakes(edit rng, model) {
+    expect answer(edit referee, report) == :refused(why)
+  }
+
+  expect referee.save() == before
 }
 
 fn take_a_step(edit rng: random.Rng, edit referee: Referee, edit model: Model) {
   seat = rng.below(model.players.size)
-  match rng.below(20) {
+  match rng.below(21) {
     // Cards come in flurries, so that piles grow tall and still have time to empty.
     0 => if model.pile.size < 3 or rng.below(8) == 0 {
       for _ in 0..=rng.below(4) { play_a_card(edit rng, edit referee, edit model) }
@@ -222,6 +294,7 @@ fn take_a_step(edit rng: random.Rng, edit referee: Referee, edit model: Model) {
       while model.now < deadline { model.tick() }
       expect referee.advance(hour(model.now)) == model.announce()
     }
+    16 => make_mistakes(edit rng, edit referee, model)
     else => {
       model.tick()
       expect referee.advance(hour(model.now)) == model.announce()
