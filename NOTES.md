@@ -22,6 +22,11 @@
    running out of time, or what I hold.
 6. I'm always asked, unless I've passed or my own instruction says to pass.
 7. A report that's refused changes nothing, and a restart loses nothing that was saved.
+8. A damaged save is refused, and doesn't come back as a different game.
+9. A game never uses an effect's id or a turn's id twice, so a late or repeated report can't be
+   taken for another's.
+10. No card leaves the pile without the table hearing that it resolved or was canceled.
+11. A new schedule leaves the turn in progress as it is, apart from its own player's deadline.
 
 ## Other rules
 - Any player may play on an empty pile, as far as the referee is concerned. Only the caller knows
@@ -44,3 +49,5 @@
   has since gone still resolves, and canceling what has gone does nothing.
 - A report that's dated before the game's latest change is refused. So after one that's wrongly dated
   far ahead, the caller has to restore an earlier save.
+- A save from before there were checksums is still restored, though damage to it may go unnoticed.
+  Saving that game again adds one. A build from before then can't read today's saves.

@@ -93,7 +93,7 @@ Random games are compared with a plain model, and a game of 100 players, 30 year
 of 1,000 cards runs from Rust in about two seconds. test/hosts.sh runs the Rust tests.
 
 Each call checks its arguments at run time: two or more players, an allowance above zero, and no
-period that ends before it begins. A save that's cut short or inconsistent is refused, but it has no
-checksum. Nothing hides how many microseconds a secret call takes, or the size of a save.
+period that ends before it begins. A save that's cut short, inconsistent or fails its checksum is
+refused. Nothing hides how many microseconds a secret call takes, or the size of a save.
 
 NOTES.md has the open questions and the smaller rules.

@@ -1,6 +1,7 @@
 // The rules that are about a whole game, and so can't be claims on one call. None of this is part
 // of the library.
 
+import ./checksum
 import ./game { Pass, Refusal, TurnId }
 import ./hours { Schedule }
 import ./instructions { Instruction }
@@ -124,4 +125,23 @@ pub fn late_messages_are_refused(edit referee: Referee, reports: [Report]) -> Bo
   }
 
   true
+}
+
+pub fn a_restart_loses_nothing(referee: Referee) -> Bool {
+  claim succeeds and result
+
+  Referee.restore(referee.save()) == referee
+}
+
+// A save is refused if any one of its bytes has changed, in any way.
+pub fn a_damaged_save_is_refused(referee: Referee, at: Size, byte: u8) -> Bool {
+  claim result
+
+  var saved = referee.save()
+  if at >= saved.size or saved[at] == byte { return true }
+
+  proof checksum.damage_shows(saved, at, byte)
+  saved[at] = byte
+  _ = Referee.restore(saved) catch _ { return true }
+  false
 }

@@ -8,6 +8,7 @@ must terminate
 
 import bytes { Bytes }
 
+import ./checksum
 import ./game { Game, Pass, Refusal, Status, Turn, TurnId }
 import ./hours { Allowance, Schedule, counts_real_time }
 import ./instructions { Instruction }
@@ -51,7 +52,7 @@ pub type Referee {
 
 Referee is Bytes
 
-// The bytes that were given to `restore` aren't a saved game.
+// The bytes that were given to `restore` aren't a saved game, or have been damaged.
 pub data NotASavedGame {}
 
 NotASavedGame is Shown {
@@ -281,18 +282,28 @@ export fn Referee.set_instruction(edit self, seat: Seat, instruction: Instructio
 
 // Returns the whole game as bytes, for `restore`. They hold the secrets, and aren't encrypted.
 export fn Referee.save(self) -> List<u8> {
-  claim bytes.spells(result, self)
+  claim checksum.is_intact(result) and bytes.spells(checksum.contents_of(result), self)
 
-  bytes.encode(self)
+  checksum.wrap(bytes.encode(self))
 }
 
-// Carries on a game from where it was saved.
+// Carries on a game from where it was saved. A damaged save is refused, unless it's from before
+// saves had a checksum.
 export fn Referee.restore(saved: [u8]) -> Referee fails NotASavedGame {
   claim every referee: Referee {
-    if bytes.spells(saved, referee) { succeeds and result == referee }
+    if checksum.is_intact(saved) and bytes.spells(checksum.contents_of(saved), referee) {
+      succeeds and result == referee
+    }
   }
 
-  bytes.try_decode<Referee>(saved) else fail NotASavedGame {}
+  claim every referee: Referee {
+    if checksum.is_old(saved) and bytes.spells(saved, referee) { succeeds and result == referee }
+  }
+
+  claim if succeeds { checksum.is_intact(saved) or checksum.is_old(saved) }
+
+  contents = checksum.unwrap(saved) else fail NotASavedGame {}
+  bytes.try_decode<Referee>(contents) else fail NotASavedGame {}
 }
 
 // The terms that the claims use.

@@ -1,3 +1,5 @@
+import codec
+
 import ./helpers { always_free, ann, bob, cy, hour }
 
 test "a card is played, passed by both players and resolved" {
@@ -106,11 +108,15 @@ test "a resolution names every effect that it canceled, once each and in the pil
   expect referee.pile() == [before[2]]
 }
 
-test "a restored game keeps its turn and its secrets" {
-  var before = blizzard_referee()
-  before.pass(TurnId(1), bob)
-  before.set_instruction(cy, :pass_unless([:tagged("trade")]))
+fn referee_with_secrets() -> Referee {
+  var referee = blizzard_referee()
+  referee.pass(TurnId(1), bob)
+  referee.set_instruction(cy, :pass_unless([:tagged("trade")]))
+  referee
+}
 
+test "a restored game keeps its turn and its secrets" {
+  before = referee_with_secrets()
   var after = Referee.restore(before.save())
   expect after.status() == before.status() and after.question() is none
   expect after.advance(hour(1))?.seat == bob and after.question() is none
@@ -120,4 +126,54 @@ test "a restored game keeps its turn and its secrets" {
 test "a save that was cut short is refused" {
   saved = blizzard_referee().save()
   for size in 0..saved.size { expect Referee.restore(saved[..size]) fails NotASavedGame {} }
+}
+
+test "a save is refused if any bit has flipped, or if it has grown" {
+  saved = referee_with_secrets().save()
+  expect Referee.restore(saved + [0]) fails NotASavedGame {}
+  for at, byte in saved {
+    for bit in 0..8 {
+      var damaged = copy saved
+      damaged[at] = byte ^ (1 << bit)
+      expect Referee.restore(damaged) fails NotASavedGame {}
+    }
+  }
+}
+
+test "a save is refused if a stretch of it has been wiped" {
+  saved = referee_with_secrets().save()
+  (size, blank) = (each(2, 8, 32), u8(each(0, 255)))
+  for from in 0..=saved.size - size {
+    damaged = saved[..from] + List.filled(size, blank) + saved[from + size..]
+    expect Referee.restore(damaged) fails NotASavedGame {}
+  }
+}
+
+test "a save that makes no sense is refused, even with the right checksum" {
+  // The last ten bytes are the list of three instructions. This leaves one seat without any.
+  contents = bytes.encode(blizzard_referee())
+  (start, always_ask) = (contents[..contents.size - 10], contents.last_items(3))
+  expect Referee.restore(checksum.wrap(start + [0x63] + always_ask + always_ask + always_ask))
+    == blizzard_referee()
+  expect Referee.restore(
+    checksum.wrap(start + [0x62] + always_ask + always_ask)
+  ) fails NotASavedGame {}
+}
+
+fn from_hex(hex: Str) -> List<u8> { codec.from_hex(hex) else panic("that isn't hex") }
+
+// These were written by earlier builds, and games in progress depend on them. Never update them.
+test "saves from earlier builds are restored, with a checksum or from before there was one" {
+  plain = "834e95af9c1ac987cb05c8312d7ac5a16fa2fac7a5e6a3018e0ea102b815fa9b001d00a0b8304603a102b815"
+    + "fa9b001d00a0b8304603a102b815fa9b001d00a0b8304603001b00a493d601823ba76dcb01a102a81ad85d84"
+    + "380cb61f78d117fc006048426c697a7a61726461c199ef02010040e063c0fec0c0fec0c0fec0"
+  with_secrets =
+    "834e95af9c1ac987cb05c8312d7ac5a16fa2fac7a5e6a3018e0ea102b815fa9b001d00a0b8304603a102b815"
+      + "fa9b001d00a0b8304603a102b815fa9b001d00a0b8304603001b00a493d601823ba76dcb01a102a81ad85d84"
+      + "380cb61f78d117fc006048426c697a7a61726461c199ef020100400163c0fec0c0fec0c1e43b61c111304574"
+      + "72616465"
+
+  expect Referee.restore(from_hex(plain)) == blizzard_referee()
+  expect Referee.restore(from_hex(with_secrets)) == referee_with_secrets()
+  expect Referee.restore(from_hex("636172643a54cb63" + with_secrets)) == referee_with_secrets()
 }

@@ -66,6 +66,17 @@ fn a_game_survives_a_power_cut_of_two_days() -> Result<()> {
 }
 
 #[test]
+fn a_save_with_a_flipped_bit_is_refused() -> Result<()> {
+    let saved = blizzard()?.referee.save()?;
+    for bit in 0..saved.len() * 8 {
+        let mut damaged = saved.clone();
+        damaged[bit / 8] ^= 1 << (bit % 8);
+        assert!(matches!(Referee::restore(&damaged), Err(stet::Error::Failed(_))), "bit {bit}");
+    }
+    Ok(())
+}
+
+#[test]
 fn a_refusal_arrives_as_its_own_type() -> Result<()> {
     let mut station = blizzard()?;
     let turn = station.turn()?.unwrap().id;
