@@ -71,7 +71,8 @@ fn main() -> Result<(), Box<dyn std::error::Error>> {
 
 Your program has to keep its side of the secret. Tell the table nothing about the last three rows,
 and call `advance` from a timer, never because a pass or an instruction has arrived. After an outage,
-report the responses that are waiting before you call `advance`.
+report the responses that are waiting before you call `advance`, and give it the real time and not
+the deadline that was missed, since the next player's turn begins at the time that you give.
 
 ## What's proved
 

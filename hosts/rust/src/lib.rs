@@ -27,12 +27,14 @@ pub struct Station {
     pub sent: Vec<Message>,
     announced: Option<Turn>,
     asked: Option<TurnId>,
+    /// The time of the latest public call. A secret one mustn't move it, since it dates a late pass.
+    now: SystemTime,
 }
 
 impl Station {
     /// Takes over a new or a restored game, and tells everyone where it stands.
     pub fn new(referee: Referee, now: SystemTime) -> Result<Station> {
-        let mut station = Station { referee, sent: Vec::new(), announced: None, asked: None };
+        let mut station = Station { referee, sent: Vec::new(), announced: None, asked: None, now };
         station.carry_on(now)?;
         Ok(station)
     }
@@ -96,15 +98,17 @@ impl Station {
         self.carry_on(now)
     }
 
-    /// Stands in for sleeping until `end`, and wakes for each alarm on the way.
+    /// Stands in for sleeping until `end`, and wakes for each alarm on the way. An alarm that
+    /// was missed rings at once and isn't backdated, which would use up the next player's time.
     pub fn sleep_until(&mut self, end: SystemTime) -> Result<()> {
         while let Some(alarm) = self.alarm()?.filter(|alarm| *alarm <= end) {
-            self.wake(alarm)?;
+            self.wake(alarm.max(self.now))?;
         }
         Ok(())
     }
 
     fn carry_on(&mut self, now: SystemTime) -> Result<()> {
+        self.now = now;
         if let Status::Ready(effect) = self.referee.status()? {
             let resolution = self.referee.resolve(effect.id, &canceled_by(&effect), now)?;
             self.send(None, format!("{} resolves.", effect.play.card), now);

@@ -37,6 +37,10 @@ fn the_others_get_the_same_messages_however_bob_passes() -> Result<()> {
     by_instruction.set_instruction(BOB, &Instruction::PassUnless(vec![]), at(1, 8, 0))?;
     by_instruction.wake(at(1, 14, 29))?;
     assert_eq!(seen_by_others(by_instruction)?, by_silence);
+
+    let mut after_the_alarm = blizzard()?;
+    after_the_alarm.set_instruction(BOB, &Instruction::PassUnless(vec![]), at(1, 14, 40))?;
+    assert_eq!(seen_by_others(after_the_alarm)?, by_silence);
     Ok(())
 }
 
@@ -62,6 +66,26 @@ fn a_game_survives_a_power_cut_of_two_days() -> Result<()> {
 
     let error = Referee::restore(b"not a game").err().unwrap();
     assert_eq!(error.to_string(), "those bytes aren't a saved game");
+    Ok(())
+}
+
+#[test]
+fn an_alarm_that_was_missed_costs_the_next_player_no_time() -> Result<()> {
+    let saved = blizzard()?.referee.save()?;
+    let mut station = Station::new(Referee::restore(&saved)?, at(3, 12, 0))?;
+    station.sleep_until(at(3, 13, 0))?;
+    assert_eq!(station.referee.passed()?, [BOB]);
+    assert_eq!(station.alarm()?, Some(at(3, 23, 30)));
+    assert!(station.sent.iter().all(|message| message.at == at(3, 12, 0)));
+    Ok(())
+}
+
+#[test]
+fn a_schedule_that_arrives_after_a_missed_alarm_does_not_stop_the_game() -> Result<()> {
+    let mut station = blizzard()?;
+    station.set_schedule(ANN, &schedules()[ANN], at(1, 15, 0))?;
+    station.sleep_until(at(1, 16, 0))?;
+    assert_eq!(station.referee.passed()?, [BOB]);
     Ok(())
 }
 
