@@ -76,25 +76,54 @@ the deadline that was missed, since the next player's turn begins at the time th
 
 ## What's proved
 
+The claims are on the calls in referee.stet, and those about a whole game are in proved.stet. They
+hold for any number of players, cards and periods. A report that's dated before the game's latest
+change is always refused, which is left unsaid below.
+
 - The effect that resolves is the latest on the pile. It can resolve exactly when every player has
   passed since the pile last changed.
+- A resolution names exactly the effects that it canceled, so no card leaves the pile unreported.
 - Turns go round in order, and only the player in turn can respond or pass.
+- A game never uses an effect's id twice, and no effect resolves twice. A response or a pass for a
+  turn that has ended is refused for the rest of the game.
 - `advance` announces a pass exactly when the player has had their whole allowance within their
-  declared free hours and outside their shifts. The deadline that's shown is that moment. A new
-  schedule doesn't change the past.
+  declared free hours and outside their shifts. The deadline that's shown is that moment. So no pass
+  comes sooner than an allowance after its turn began, or for a player who was never free in it.
+- A new schedule doesn't change the past. The turn in progress keeps its id, its player and whether
+  they're asked, and its deadline can only move if the schedule is that player's.
 - Passes by hand and instructions make no difference to the calls that everyone may know about, or
-  to when a pass is announced, over a whole game. The library is never told what anybody holds.
+  to when a pass is announced, over a whole game. Nor do they change whether another pass or
+  instruction is refused, or why. The library is never told what anybody holds.
 - The player in turn is asked unless they have passed in this turn, or their instruction says to pass.
 - A refused report changes nothing, and restoring a save gives the same game.
+- A save that this version wrote is refused if any one of its bytes has changed.
+- No call loops forever.
+
+## Where the proofs stop
+
+- They take your word for the time, for who sent a report and for what a card cancels.
+- `play` names no turn, so if it's repeated once the pile is empty again, it's a new card.
+- Restoring an earlier save takes the game back, and the ids given out since then are used again.
+- Nothing hides how many microseconds a secret call takes, or the size of a save. A player who
+  changes their hours moves a public deadline, and their reason for that isn't hidden.
+- The checksum is a CRC-32. It misses about one in four billion cases of wider damage, and doesn't
+  stop someone who edits a save on purpose. Saves from before it was added have none.
 
 ## What's only tested or checked
 
-The Rust caller is only tested, including that its messages are the same however a player passes.
-Random games are compared with a plain model, and a game of 100 players, 30 years of rotas and a pile
-of 1,000 cards runs from Rust in about two seconds. test/hosts.sh runs the Rust tests.
+Random games of two to nine players are compared with a plain model after every step. They have
+tags, cards aimed at effects, every trigger, restarts, a caller who oversleeps and wrong reports.
+These things are only tested:
+
+- Which reason a refusal gives, and that `pile` and `passed` list what the proofs speak of.
+- That a save which is cut short, has grown or is partly wiped is refused, and that saves from
+  earlier versions are restored.
+- The Rust caller, including that its messages are the same however a player passes, and that it
+  doesn't backdate a pass after an outage. test/hosts.sh runs its tests. One is a game of 100 players,
+  30 years of rotas and a pile of 1,000 cards, which takes about two seconds.
 
 Each call checks its arguments at run time: two or more players, an allowance above zero, and no
-period that ends before it begins. A save that's cut short, inconsistent or fails its checksum is
-refused. Nothing hides how many microseconds a secret call takes, or the size of a save.
+period that ends before it begins. `restore` also checks that a save's parts fit together, such as
+that each seat has an instruction.
 
 NOTES.md has the open questions and the smaller rules.
