@@ -48,10 +48,5 @@ pub proof fn damage_shows(saved: [u8], at: Int, byte: u8) {
 
   claim not is_intact(damaged) and not is_old(damaged)
 
-  if at >= 8 {
-    crc.crc32_shows_change(0, saved[8..], at - 8, byte)
-    prove damaged[8..] == saved[8..].with_item_at(at - 8, byte)
-  } else {
-    prove damaged[8..] == saved[8..]
-  }
+  if at >= 8 { crc.crc32_shows_change(0, saved[8..], at - 8, byte) }
 }

@@ -81,6 +81,8 @@ pub fn FreeHours.deadline(self, start: Moment, allowance: Allowance) -> Moment? 
     invariant start.micros() <= counted_to and left > 0s
     invariant @time_between(start.micros(), counted_to) == allowance.micros() - left.micros()
     invariant every i in 0..index { @periods[i].until.micros() <= counted_to }
+
+    // None of the periods to come has been counted yet.
     invariant every i in index..@periods.size {
       counted_to <= max(start, @periods[i].from).micros()
     }
