@@ -27,7 +27,7 @@ pub struct Station {
     pub sent: Vec<Message>,
     announced: Option<Turn>,
     asked: Option<TurnId>,
-    /// The time of the latest public call. A secret one mustn't move it, since it dates a late pass.
+    /// The time of the latest public call. It dates a late pass, so no secret call may move it.
     now: SystemTime,
 }
 
