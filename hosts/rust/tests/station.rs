@@ -90,6 +90,18 @@ fn a_schedule_that_arrives_after_a_missed_alarm_does_not_stop_the_game() -> Resu
 }
 
 #[test]
+fn a_response_that_waited_out_an_outage_costs_the_next_player_no_time() -> Result<()> {
+    let saved = blizzard()?.referee.save()?;
+    let mut station = Station::new(Referee::restore(&saved)?, at(3, 12, 0))?;
+    let turn = station.turn()?.unwrap().id;
+    station.respond(turn, &card(BOB, "Flare", Target::Player(CY)), at(1, 14, 10))?;
+    station.sleep_until(at(3, 13, 0))?;
+    assert_eq!(station.referee.pile()?.len(), 2);
+    assert_eq!(station.alarm()?, Some(at(3, 23, 30)));
+    Ok(())
+}
+
+#[test]
 fn a_save_with_a_flipped_bit_is_refused() -> Result<()> {
     let saved = blizzard()?.referee.save()?;
     for bit in 0..saved.len() * 8 {
