@@ -102,6 +102,26 @@ fn a_response_that_waited_out_an_outage_costs_the_next_player_no_time() -> Resul
 }
 
 #[test]
+fn a_shift_that_was_reported_during_an_outage_counts_from_when_it_was_sent() -> Result<()> {
+    let saved = blizzard()?.referee.save()?;
+    let mut station = Station::new(Referee::restore(&saved)?, at(3, 12, 0))?;
+    let shifts = vec![Period { from: at(1, 14, 10), until: at(3, 0, 0) }];
+    station.set_schedule(BOB, &Schedule { free: daily(14, 17, 7), shifts }, at(1, 14, 10))?;
+    station.sleep_until(at(3, 13, 0))?;
+    assert_eq!(station.alarm()?, Some(at(3, 14, 20)));
+    Ok(())
+}
+
+#[test]
+fn a_repeat_of_a_play_is_refused_if_it_has_its_first_date() -> Result<()> {
+    let mut station = blizzard()?;
+    station.sleep_until(at(3, 0, 0))?;
+    let error = station.play(&card(ANN, "Blizzard", Target::Player(CY)), at(1, 8, 0)).unwrap_err();
+    assert_eq!(error.to_string(), "that time is before the game's latest change");
+    Ok(())
+}
+
+#[test]
 fn a_save_with_a_flipped_bit_is_refused() -> Result<()> {
     let saved = blizzard()?.referee.save()?;
     for bit in 0..saved.len() * 8 {
