@@ -43,6 +43,7 @@ fn main() -> Result<(), Box<dyn std::error::Error>> {
         match referee.status()? {
             Status::Waiting(turn) => {
                 // A real program sleeps until then, and reports any reply by `respond` or `pass`.
+                // It then takes `now` from its clock, since it may have woken late.
                 now = turn.deadline.ok_or("that player has to declare more free hours")?;
                 if let Some(pass) = referee.advance(now)? {
                     println!("seat {} passes", pass.seat);
@@ -70,9 +71,12 @@ fn main() -> Result<(), Box<dyn std::error::Error>> {
 | `save`, `restore` | The game as bytes, to keep after each report | Nobody |
 
 Your program has to keep its side of the secret. Tell the table nothing about the last three rows,
-and call `advance` from a timer, never because a pass or an instruction has arrived. After an outage,
-report the responses that are waiting before you call `advance`, and give it the real time and not
-the deadline that was missed, since the next player's turn begins at the time that you give.
+and call `advance` from a timer, never because a pass or an instruction has arrived.
+
+The next turn begins at the time that you give `play`, `respond`, `advance` or `resolve`. So give them
+the real time, and not when a message was sent or a deadline was missed, or that turn may be over
+before its player hears of it. After an outage, first report the schedules that are waiting, in order
+and with the times when they were sent. Then report the responses, and only then call `advance`.
 
 ## What's proved
 
@@ -118,9 +122,9 @@ These things are only tested:
 - Which reason a refusal gives, and that `pile` and `passed` list what the proofs speak of.
 - That a save which is cut short, has grown or is partly wiped is refused, and that saves from
   earlier versions are restored.
-- The Rust caller, including that its messages are the same however a player passes, and that it
-  doesn't backdate a pass after an outage. test/hosts.sh runs its tests. One is a game of 100 players,
-  30 years of rotas and a pile of 1,000 cards, which takes about two seconds.
+- The Rust caller, including that its messages are the same however a player passes, and that a
+  held-up report or a missed alarm doesn't cut the next turn short. test/hosts.sh runs its tests. One
+  is a game of 100 players, 30 years of rotas and a pile of 1,000 cards, which takes about two seconds.
 
 Each call checks its arguments at run time: two or more players, an allowance above zero, and no
 period that ends before it begins. `restore` also checks that a save's parts fit together, such as

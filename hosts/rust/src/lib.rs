@@ -27,7 +27,7 @@ pub struct Station {
     pub sent: Vec<Message>,
     announced: Option<Turn>,
     asked: Option<TurnId>,
-    /// The time of the latest public call. It dates a late pass, so no secret call may move it.
+    /// The station's clock, which never goes back. It dates passes, so no secret call may move it.
     now: SystemTime,
 }
 
@@ -39,28 +39,36 @@ impl Station {
         Ok(station)
     }
 
-    pub fn play(&mut self, play: &Play, now: SystemTime) -> Result<EffectId> {
+    pub fn play(&mut self, play: &Play, dated: SystemTime) -> Result<EffectId> {
+        if self.referee.status()? == Status::Idle {
+            // No pass can be due, so this only refuses a date from before the game's latest change.
+            // A play names no turn, and nothing else would show that it's a repeat.
+            self.referee.advance(dated)?;
+        }
+        let now = self.arrival(dated);
         let id = self.referee.play(play, now)?;
         self.send(None, format!("{} plays {}.", NAMES[play.seat], play.card), now);
         self.carry_on(now)?;
         Ok(id)
     }
 
-    pub fn respond(&mut self, turn: TurnId, play: &Play, now: SystemTime) -> Result<EffectId> {
+    pub fn respond(&mut self, turn: TurnId, play: &Play, dated: SystemTime) -> Result<EffectId> {
+        let now = self.arrival(dated);
         let id = self.referee.respond(turn, play, now)?;
         self.send(None, format!("{} responds with {}.", NAMES[play.seat], play.card), now);
         self.carry_on(now)?;
         Ok(id)
     }
 
+    /// A schedule begins no turn, so it keeps its own date, and a stale one can't replace a newer.
     pub fn set_schedule(
         &mut self,
         seat: usize,
         schedule: &Schedule,
-        now: SystemTime,
+        dated: SystemTime,
     ) -> Result<()> {
-        self.referee.set_schedule(seat, schedule, now)?;
-        self.carry_on(now)
+        self.referee.set_schedule(seat, schedule, dated)?;
+        self.carry_on(self.arrival(dated))
     }
 
     /// This is secret, so it tells the table nothing and doesn't call `wake`.
@@ -73,10 +81,10 @@ impl Station {
         &mut self,
         seat: usize,
         instruction: &Instruction,
-        now: SystemTime,
+        dated: SystemTime,
     ) -> Result<()> {
         self.referee.set_instruction(seat, instruction)?;
-        self.ask(now)
+        self.ask(self.arrival(dated))
     }
 
     pub fn turn(&self) -> Result<Option<Turn>> {
@@ -91,20 +99,27 @@ impl Station {
         Ok(self.turn()?.and_then(|turn| turn.deadline))
     }
 
-    pub fn wake(&mut self, now: SystemTime) -> Result<()> {
+    pub fn wake(&mut self, dated: SystemTime) -> Result<()> {
+        let now = self.arrival(dated);
         if let Some(pass) = self.referee.advance(now)? {
             self.send(None, format!("{} passes.", NAMES[pass.seat]), now);
         }
         self.carry_on(now)
     }
 
-    /// Stands in for sleeping until `end`, and wakes for each alarm on the way. An alarm that
-    /// was missed rings at once and isn't backdated, which would use up the next player's time.
+    /// Stands in for sleeping until `end`, and wakes for each alarm on the way.
     pub fn sleep_until(&mut self, end: SystemTime) -> Result<()> {
         while let Some(alarm) = self.alarm()?.filter(|alarm| *alarm <= end) {
-            self.wake(alarm.max(self.now))?;
+            self.wake(alarm)?;
         }
+        self.now = self.now.max(end);
         Ok(())
+    }
+
+    /// A held-up report or a missed alarm takes effect when the station gets to it. A turn that
+    /// began at its own date would be running, or over, before its player had heard of it.
+    fn arrival(&self, dated: SystemTime) -> SystemTime {
+        dated.max(self.now)
     }
 
     fn carry_on(&mut self, now: SystemTime) -> Result<()> {

@@ -53,6 +53,12 @@ fn play_a_game(seed: u64) -> Result<()> {
     Ok(())
 }
 
+/// The station is down until then, so whatever is sent before that has to wait.
+fn restart(station: &mut Station, at: SystemTime) -> Result<()> {
+    *station = Station::new(Referee::restore(&station.referee.save()?)?, at)?;
+    Ok(())
+}
+
 /// Returns the real time afterward. Every report here is a fair one, so none may be refused.
 fn take_a_step(
     dice: &mut Dice,
@@ -64,10 +70,14 @@ fn take_a_step(
     let (earlier, later) = (now - dice.delay(), now + dice.delay());
     match (dice.below(10), station.turn()?) {
         (0, _) => {
-            *station = Station::new(Referee::restore(&station.referee.save()?)?, later)?;
+            restart(station, later)?;
             return Ok(later);
         }
-        (1, _) => station.set_schedule(seat, &dice.schedule(), earlier)?,
+        (1, _) => {
+            restart(station, later)?;
+            station.set_schedule(seat, &dice.schedule(), now)?;
+            return Ok(later);
+        }
         (2, _) => station.wake(earlier)?,
         (3, _) => station.set_instruction(seat, &Instruction::PassUnless(vec![]), earlier)?,
         (4, _) => station.set_instruction(seat, &Instruction::AlwaysAsk, earlier)?,
@@ -75,8 +85,7 @@ fn take_a_step(
             station.respond(turn.id, &card(turn.seat, "Flare", Target::Player(seat)), earlier)?;
         }
         (5 | 6, None) => {
-            // The card is played now, and reaches the station once it's running again.
-            *station = Station::new(Referee::restore(&station.referee.save()?)?, later)?;
+            restart(station, later)?;
             station.play(&card(seat, "Blizzard", Target::Player(0)), now)?;
             let deadline = station.alarm()?.expect("the schedules outlast the game");
             assert!(deadline >= later + ALLOWANCE, "the first turn was cut short");

@@ -113,6 +113,16 @@ fn a_shift_that_was_reported_during_an_outage_counts_from_when_it_was_sent() -> 
 }
 
 #[test]
+fn a_schedule_that_was_held_up_does_not_replace_a_newer_one() -> Result<()> {
+    let mut station = blizzard()?;
+    station.set_schedule(BOB, &Schedule::with_defaults(daily(18, 20, 7)), at(1, 10, 0))?;
+    let error = station.set_schedule(BOB, &schedules()[BOB], at(1, 9, 0)).unwrap_err();
+    assert_eq!(error.to_string(), "that time is before the game's latest change");
+    assert_eq!(station.alarm()?, Some(at(1, 18, 30)));
+    Ok(())
+}
+
+#[test]
 fn a_repeat_of_a_play_is_refused_if_it_has_its_first_date() -> Result<()> {
     let mut station = blizzard()?;
     station.sleep_until(at(3, 0, 0))?;
