@@ -132,6 +132,17 @@ fn a_repeat_of_a_play_is_refused_if_it_has_its_first_date() -> Result<()> {
 }
 
 #[test]
+fn a_fourth_player_gets_their_turn() -> Result<()> {
+    let now = at(1, 8, 0);
+    let schedules = vec![Schedule::with_defaults(daily(7, 9, 7)); 4];
+    let mut station = Station::new(Referee::new(&schedules, ALLOWANCE.into(), now)?, now)?;
+    station.play(&card(CY, "Blizzard", Target::Player(ANN)), now)?;
+    assert_eq!(station.sent[1].text, "Seat 3 has until day 1 08:30.");
+    assert_eq!(station.sent[2].to, Some(3));
+    Ok(())
+}
+
+#[test]
 fn a_save_with_a_flipped_bit_is_refused() -> Result<()> {
     let saved = blizzard()?.referee.save()?;
     for bit in 0..saved.len() * 8 {
