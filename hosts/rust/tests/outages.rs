@@ -1,4 +1,4 @@
-//! Plays random games with outages, in which reports may be dated well before they arrive.
+//! Plays random games of two to nine players, with outages and reports that arrive late.
 use std::time::{Duration, SystemTime};
 
 use station::{at, card, daily, Result, Station};
@@ -31,7 +31,7 @@ fn nobody_loses_time_to_a_report_that_was_held_up() -> Result<()> {
 
 fn play_a_game(seed: u64) -> Result<()> {
     let mut dice = Dice(seed);
-    let players = 3;
+    let players = 2 + seed % 8;
     let schedules: Vec<Schedule> = (0..players).map(|_| dice.schedule()).collect();
     let mut now = at(3, 0, 0);
     let mut station = Station::new(Referee::new(&schedules, ALLOWANCE.into(), now)?, now)?;
