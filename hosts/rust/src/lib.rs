@@ -9,7 +9,6 @@ use stet_referee::{
 
 pub type Result<T> = std::result::Result<T, Box<dyn Error>>;
 
-pub const NAMES: [&str; 3] = ["Ann", "Bob", "Cy"];
 pub const ANN: usize = 0;
 pub const BOB: usize = 1;
 pub const CY: usize = 2;
@@ -47,7 +46,7 @@ impl Station {
         }
         let now = self.arrival(dated);
         let id = self.referee.play(play, now)?;
-        self.send(None, format!("{} plays {}.", NAMES[play.seat], play.card), now);
+        self.send(None, format!("{} plays {}.", name_of(play.seat), play.card), now);
         self.carry_on(now)?;
         Ok(id)
     }
@@ -55,7 +54,7 @@ impl Station {
     pub fn respond(&mut self, turn: TurnId, play: &Play, dated: SystemTime) -> Result<EffectId> {
         let now = self.arrival(dated);
         let id = self.referee.respond(turn, play, now)?;
-        self.send(None, format!("{} responds with {}.", NAMES[play.seat], play.card), now);
+        self.send(None, format!("{} responds with {}.", name_of(play.seat), play.card), now);
         self.carry_on(now)?;
         Ok(id)
     }
@@ -102,7 +101,7 @@ impl Station {
     pub fn wake(&mut self, dated: SystemTime) -> Result<()> {
         let now = self.arrival(dated);
         if let Some(pass) = self.referee.advance(now)? {
-            self.send(None, format!("{} passes.", NAMES[pass.seat]), now);
+            self.send(None, format!("{} passes.", name_of(pass.seat)), now);
         }
         self.carry_on(now)
     }
@@ -134,7 +133,7 @@ impl Station {
 
         let turn = self.turn()?;
         if let Some(turn) = turn.as_ref().filter(|_| turn != self.announced) {
-            let name = NAMES[turn.seat];
+            let name = name_of(turn.seat);
             let text = match turn.deadline {
                 Some(deadline) => format!("{name} has until {}.", day_and_time(deadline)),
                 None => format!("Waiting for {name} to declare more free hours."),
@@ -169,6 +168,15 @@ fn canceled_by(effect: &Effect) -> Vec<EffectId> {
         _ => None,
     };
     effect.play.targets.iter().filter_map(id_of).collect()
+}
+
+pub fn name_of(seat: usize) -> String {
+    match seat {
+        ANN => "Ann".into(),
+        BOB => "Bob".into(),
+        CY => "Cy".into(),
+        _ => format!("Seat {seat}"),
+    }
 }
 
 pub fn card(seat: usize, name: &str, target: Target) -> Play {

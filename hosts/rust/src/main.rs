@@ -1,7 +1,7 @@
 //! Plays out one attack and its counter on a simulated clock, and prints the messages.
 use std::time::Duration;
 
-use station::{at, card, daily, day_and_time, Result, Station, ANN, BOB, CY, NAMES};
+use station::{at, card, daily, day_and_time, name_of, Result, Station, ANN, BOB, CY};
 use stet_referee::{Instruction, Period, Referee, Schedule, Target, Trigger};
 
 fn main() -> Result<()> {
@@ -34,7 +34,7 @@ fn main() -> Result<()> {
     station.sleep_until(at(3, 0, 0))?;
 
     for message in &station.sent {
-        let to = message.to.map_or("all", |seat| NAMES[seat]);
+        let to = message.to.map_or("all".into(), name_of);
         println!("{}  to {to:<3}  {}", day_and_time(message.at), message.text);
     }
     Ok(())
