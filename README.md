@@ -86,6 +86,7 @@ change is always refused, which is left unsaid below.
 
 - The effect that resolves is the latest on the pile. It can resolve exactly when every player has
   passed since the pile last changed.
+- `pile` lists the whole pile in order, and `passed` lists every pass since it last changed.
 - A resolution names exactly the effects that it canceled, so no card leaves the pile unreported.
 - Turns go round in order, and only the player in turn can respond or pass.
 - A game never uses an effect's id twice, and no effect resolves twice. A response or a pass for a
@@ -119,7 +120,7 @@ Random games of two to nine players are compared with a plain model after every 
 tags, cards aimed at effects, every trigger, restarts, a caller who oversleeps and wrong reports.
 These things are only tested:
 
-- Which reason a refusal gives, and that `pile` and `passed` list what the proofs speak of.
+- Which reason a refusal gives.
 - That a save which is cut short, has grown or is partly wiped is refused, and that saves from
   earlier versions are restored.
 - The Rust caller, including that its messages are the same however a player passes, and that a

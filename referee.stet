@@ -114,10 +114,18 @@ export fn Referee.question(self) -> Turn? {
 }
 
 // Returns the effects that haven't resolved, with the latest last. Everyone may see this.
-export fn Referee.pile(self) -> List<Effect> { @game.pile.effects }
+export fn Referee.pile(self) -> List<Effect> {
+  claim result == @game.pile.effects
+
+  @game.pile.effects
+}
 
 // Returns whose passes have been announced since the pile last changed. Everyone may see this.
-export fn Referee.passed(self) -> List<Seat> { @game.passed }
+export fn Referee.passed(self) -> List<Seat> {
+  claim result == @game.passed
+
+  @game.passed
+}
 
 // Reports a card that's played on an empty pile. Whose go it is, is up to the caller.
 export fn Referee.play(edit self, play: Play, now: Moment) -> EffectId fails Refusal {
