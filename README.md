@@ -102,7 +102,7 @@ change is always refused, which is left unsaid below.
 - The player in turn is asked unless they have passed in this turn, or their instruction says to pass.
 - A refused report changes nothing, and restoring a save gives the same game.
 - A save that this version wrote is refused if any one of its bytes has changed.
-- No call loops forever.
+- No call loops forever. None panics, unless the game has used up its 2^63 ids for turns or effects.
 
 ## Where the proofs stop
 
@@ -112,7 +112,8 @@ change is always refused, which is left unsaid below.
 - Nothing hides how many microseconds a secret call takes, or the size of a save. A player who
   changes their hours moves a public deadline, and their reason for that isn't hidden.
 - The checksum is a CRC-32. It misses about one in four billion cases of wider damage, and doesn't
-  stop someone who edits a save on purpose. Saves from before it was added have none.
+  stop someone who edits a save on purpose, which could even use up its ids. Saves from before it was
+  added have none.
 
 ## What's only tested or checked
 

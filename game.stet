@@ -6,6 +6,7 @@ must only panic explicitly
 import bytes { Bytes }
 
 import ./hours { Allowance, FreeHours, Schedule }
+import ./ids
 import ./pile { Effect, EffectId, Pile, Play, Resolution, Seat }
 
 // Names one turn, so that a message which is late or repeated can't be taken for another turn's.
@@ -191,7 +192,7 @@ pub fn Game.set_schedule(edit self, seat: Seat, schedule: Schedule, now: Moment)
 }
 
 fn Game.begin_turn(edit self, now: Moment) {
-  @turn_number += 1
+  @turn_number = ids.after(@turn_number)
   @turn_began = now
   @changed_at = now
 }

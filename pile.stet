@@ -4,6 +4,8 @@ must only panic explicitly
 
 import bytes { Bytes }
 
+import ./ids
+
 // A player's place at the table, counted from 0 in the order that turns go round.
 pub type Seat = Size
 
@@ -38,7 +40,7 @@ pub fn Pile.add(edit self, play: Play) -> EffectId {
   claim @effects == old @effects + [Effect { id: result, play }]
   claim Int(result) == @played and @played == old @played + 1
 
-  @played += 1
+  @played = ids.after(@played)
   @effects.push(Effect { id: EffectId(@played), play })
   EffectId(@played)
 }

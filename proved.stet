@@ -3,7 +3,8 @@
 
 import ./checksum
 import ./game { Pass, Refusal, TurnId }
-import ./hours { Schedule }
+import ./hours { Allowance, Schedule }
+import ./ids
 import ./instructions { Instruction }
 import ./pile { EffectId, Play, Resolution, Seat }
 import ./referee { Referee }
@@ -36,6 +37,26 @@ pub fn answer(edit referee: Referee, report: Report) -> Answer {
   }
 
   :done
+}
+
+// A panic would cost the caller the game, and the other claims say nothing about one.
+pub fn no_report_crashes(edit referee: Referee, report: Report) {
+  claim never panics except [ids.after]
+
+  _ = answer(edit referee, report)
+}
+
+pub fn no_look_crashes(referee: Referee) {
+  claim never panics
+
+  _ = (referee.status(), referee.question(), referee.pile(), referee.passed(), referee.save())
+}
+
+pub fn no_start_crashes(schedules: [Schedule], allowance: Allowance, now: Moment, saved: [u8]) {
+  claim never panics
+
+  if schedules.size >= 2 { _ = Referee.new(schedules, allowance, now) }
+  _ = Referee.restore(saved) catch _ {}
 }
 
 // One referee gets every report. The other may start with other secrets, and never hears of a pass
