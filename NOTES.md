@@ -7,11 +7,26 @@
    sets the pace by choosing a short allowance.
 2. **May a player change their hours during their own turn?** They may, since people do get called
    out to work. But that moves their deadline, so a player who chooses to stall with a good card
-   gives it away. The referee can't tell an honest change from another.
+   gives it away. The referee can't tell an honest change from another. The alternative is that
+   a change waits for their next turn, but then their time could run during a shift.
 3. **What should happen when a player has no free hours left?** The game waits, and says for whom.
-   Nobody is skipped, and nobody can leave a game.
+   Nobody is skipped, and nobody can leave a game. So a player with a minute left can hold the game
+   up for good by withdrawing their hours. The alternative is a limit in days on any turn.
 4. **Should a standing instruction be able to play a card?** It can only pass, since the referee
    doesn't know what anybody holds.
+5. **Should a player's time run while the station's program is down?** It does. If the program stops
+   just before it sends a question, and is down for that player's whole allowance, they're asked and
+   passed in the same moment. The alternative is a call that restarts the turn after an outage.
+6. **Should `play` be able to tell a repeat from a new card?** It names no turn, so a repeat that
+   arrives with a fresh date, once the pile is empty again, is played twice. The alternative is that
+   `play` names the empty pile by an id, as `respond` names its turn. Every caller would have to change.
+7. **How should the table undo a report that's dated far ahead?** It's accepted, and the only way
+   back is an earlier save. That gives out the same ids again, so a response from the abandoned game
+   can be accepted in the restored one. The alternatives are a limit on how far a report may jump,
+   which a long outage would also hit, or a restore that skips the ids that were used.
+8. **Is any game still kept in a save from before there were checksums?** Those are restored, and
+   about half of the changes to one byte of a sample came back as a different game. If there's none,
+   they should all be refused.
 
 ## Rules that must always hold
 1. The latest response resolves first.
@@ -22,9 +37,9 @@
    running out of time, or what I hold.
 6. I'm always asked, unless I've passed or my own instruction says to pass.
 7. A report that's refused changes nothing, and a restart loses nothing that was saved.
-8. A damaged save is refused, and doesn't come back as a different game.
+8. A damaged save is refused, and doesn't come back as a different game, apart from question 8.
 9. A game never uses an effect's id or a turn's id twice, so a late or repeated report can't be
-   taken for another's.
+   taken for another's, apart from questions 6 and 7.
 10. No card leaves the pile without the table hearing that it resolved or was canceled.
 11. A new schedule leaves the turn in progress as it is, apart from its own player's deadline.
 
