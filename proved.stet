@@ -41,7 +41,7 @@ pub fn answer(edit referee: Referee, report: Report) -> Answer {
 
 // A panic would cost the caller the game, and the other claims say nothing about one.
 pub fn no_report_crashes(edit referee: Referee, report: Report) {
-  claim never panics except [ids.after]
+  claim never panics except [ids.used_up]
 
   _ = answer(edit referee, report)
 }
