@@ -1,9 +1,10 @@
 //! Plays random games of two to nine players, with outages and reports that arrive late.
-use std::time::{Duration, SystemTime};
+use std::time::{Duration, SystemTime, UNIX_EPOCH};
 
-use station::{at, card, daily, Result, Station};
+use station::{at, card, daily, day_and_time, name_of, Message, Result, Station};
 use stet_referee::{Instruction, Referee, Schedule, Target};
 
+const MINUTE: Duration = Duration::from_secs(60);
 const ALLOWANCE: Duration = Duration::from_secs(30 * 60);
 
 struct Dice(u64);
@@ -18,33 +19,98 @@ impl Dice {
         Duration::from_secs(60 * [0, 1, 20, 90, 3000][self.below(5) as usize])
     }
 
-    fn schedule(&mut self) -> Schedule {
-        let from = self.below(24);
-        Schedule::with_defaults(daily(from, from + 1 + self.below(24), 200))
+    fn hours(&mut self) -> Hours {
+        Hours { from: self.below(24), length: 1 + self.below(24) }
+    }
+}
+
+/// When a player is free each day.
+struct Hours {
+    from: u64,
+    length: u64,
+}
+
+impl Hours {
+    fn schedule(&self) -> Schedule {
+        Schedule::with_defaults(daily(self.from, self.from + self.length, 200))
+    }
+
+    fn has(&self, time: SystemTime) -> bool {
+        let hour = time.duration_since(UNIX_EPOCH).unwrap().as_secs() / 3600;
+        (hour - self.from) % 24 < self.length
+    }
+}
+
+/// Times each turn as the table would. It runs while the player is free and the station is up.
+struct Stopwatch {
+    hours: Vec<Hours>,
+    seat: Option<usize>,
+    used: Duration,
+    now: SystemTime,
+}
+
+impl Stopwatch {
+    fn run_until(&mut self, end: SystemTime) {
+        while self.now < end {
+            if self.seat.is_some_and(|seat| self.hours[seat].has(self.now)) {
+                self.used += MINUTE;
+            }
+            self.now += MINUTE;
+        }
+    }
+
+    fn deadline(&self, seat: usize) -> SystemTime {
+        let (mut time, mut used) = (self.now, self.used);
+        while used < ALLOWANCE {
+            if self.hours[seat].has(time) {
+                used += MINUTE;
+            }
+            time += MINUTE;
+        }
+        time
+    }
+
+    /// Every deadline and every pass has to give its player exactly their allowance.
+    fn check(&mut self, message: &Message, seed: u64) {
+        self.run_until(message.at);
+        if let Some((name, time)) = message.text.split_once(" has until ") {
+            let seat = (0..self.hours.len()).find(|seat| name_of(*seat) == name).unwrap();
+            assert_eq!(time, day_and_time(self.deadline(seat)) + ".", "seed {seed}: {name}'s time");
+            self.seat = Some(seat);
+        } else if message.to.is_none() {
+            if message.text.ends_with(" passes.") {
+                assert_eq!(self.used, ALLOWANCE, "seed {seed}: {message:?}");
+            }
+            (self.seat, self.used) = (None, Duration::ZERO);
+        }
     }
 }
 
 #[test]
-fn nobody_loses_time_to_a_report_that_was_held_up() -> Result<()> {
+fn nobody_loses_time_to_an_outage_or_a_report_that_was_held_up() -> Result<()> {
     (0..200).try_for_each(play_a_game)
 }
 
 fn play_a_game(seed: u64) -> Result<()> {
     let mut dice = Dice(seed);
     let players = 2 + seed % 8;
-    let schedules: Vec<Schedule> = (0..players).map(|_| dice.schedule()).collect();
+    let hours: Vec<Hours> = (0..players).map(|_| dice.hours()).collect();
+    let schedules: Vec<Schedule> = hours.iter().map(Hours::schedule).collect();
     let mut now = at(3, 0, 0);
+    let mut watch = Stopwatch { hours, seat: None, used: Duration::ZERO, now };
     let mut station = Station::new(Referee::new(&schedules, ALLOWANCE.into(), now)?, now)?;
 
     for _ in 0..100 {
         let (began, before) = (now, station.turn()?);
         station.sent.clear();
-        now = take_a_step(&mut dice, &mut station, players, now)?;
+        now = take_a_step(&mut dice, &mut station, &mut watch, now)?;
 
         // The table hears of nothing in the past, and a turn that it hears of is still all to come.
         for message in &station.sent {
             assert!((began..=now).contains(&message.at), "seed {seed}: {message:?}");
+            watch.check(message, seed);
         }
+        watch.run_until(now);
         let turn = station.turn()?.filter(|turn| Some(turn.id) != before.as_ref().map(|it| it.id));
         if let Some(deadline) = turn.and_then(|turn| turn.deadline) {
             assert!(deadline >= began + ALLOWANCE, "seed {seed}: a turn was cut short");
@@ -54,7 +120,8 @@ fn play_a_game(seed: u64) -> Result<()> {
 }
 
 /// The station is down until then, so whatever is sent before that has to wait.
-fn restart(station: &mut Station, at: SystemTime) -> Result<()> {
+fn restart(station: &mut Station, watch: &mut Stopwatch, at: SystemTime) -> Result<()> {
+    watch.now = at;
     *station = Station::new(Referee::restore(&station.referee.save()?)?, at)?;
     Ok(())
 }
@@ -63,19 +130,20 @@ fn restart(station: &mut Station, at: SystemTime) -> Result<()> {
 fn take_a_step(
     dice: &mut Dice,
     station: &mut Station,
-    players: u64,
+    watch: &mut Stopwatch,
     now: SystemTime,
 ) -> Result<SystemTime> {
-    let seat = dice.below(players) as usize;
+    let seat = dice.below(watch.hours.len() as u64) as usize;
     let (earlier, later) = (now - dice.delay(), now + dice.delay());
     match (dice.below(10), station.turn()?) {
         (0, _) => {
-            restart(station, later)?;
+            restart(station, watch, later)?;
             return Ok(later);
         }
         (1, _) => {
-            restart(station, later)?;
-            station.set_schedule(seat, &dice.schedule(), now)?;
+            restart(station, watch, later)?;
+            watch.hours[seat] = dice.hours();
+            station.set_schedule(seat, &watch.hours[seat].schedule(), now)?;
             return Ok(later);
         }
         (2, _) => station.wake(earlier)?,
@@ -85,7 +153,7 @@ fn take_a_step(
             station.respond(turn.id, &card(turn.seat, "Flare", Target::Player(seat)), earlier)?;
         }
         (5 | 6, None) => {
-            restart(station, later)?;
+            restart(station, watch, later)?;
             station.play(&card(seat, "Blizzard", Target::Player(0)), now)?;
             let deadline = station.alarm()?.expect("the schedules outlast the game");
             assert!(deadline >= later + ALLOWANCE, "the first turn was cut short");
