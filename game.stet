@@ -5,7 +5,7 @@ must only panic explicitly
 
 import bytes { Bytes }
 
-import ./hours { Allowance, FreeHours, Schedule }
+import ./hours { Allowance, FreeHours, Period, Schedule }
 import ./ids
 import ./pile { Effect, EffectId, Pile, Play, Resolution, Seat }
 
@@ -60,7 +60,7 @@ Refusal is Shown {
 
 pub type Game {
   pub readonly allowance: Allowance,
-  // Each seat's free hours.
+  // Each seat's free hours, less the outages.
   pub readonly hours: List<FreeHours>,
   pub readonly pile: Pile,
   // Whose passes have been announced since the pile last changed, in order.
@@ -189,6 +189,13 @@ pub fn Game.set_schedule(edit self, seat: Seat, schedule: Schedule, now: Moment)
   @check_seat(seat)
   @hours[seat].reschedule(schedule, now)
   @changed_at = now
+}
+
+// No later schedule can bring this time back, since none may be dated before the outage's end.
+pub fn Game.report_outage(edit self, outage: Period) fails Refusal {
+  @check_time(outage.until)
+  for edit free in @hours { free.leave_out(outage) }
+  @changed_at = outage.until
 }
 
 fn Game.begin_turn(edit self, now: Moment) {

@@ -16,6 +16,8 @@ pub data Schedule { free: List<Period>, shifts: List<Period> = [] }
 pub type Allowance = Duration where it > 0s, "the allowance has to be more than no time"
 
 // Claims count time in microseconds since 1970.
+pub spec fn Period.has(self, instant: Int) -> Bool { @from.micros() <= instant < @until.micros() }
+
 pub spec fn covers(periods: [Period], instant: Int) -> Bool {
   any period in periods { period.from.micros() <= instant < period.until.micros() }
 }
@@ -65,6 +67,15 @@ pub fn FreeHours.reschedule(edit self, schedule: Schedule, now: Moment) {
   }
 
   @periods = periods_before(@periods, now) + free_periods(schedule, now)
+}
+
+// Stops the player's clock for a period, and leaves the rest of their hours as they were.
+pub fn FreeHours.leave_out(edit self, period: Period) {
+  claim every instant: Int {
+    @has(instant) == ((old self).has(instant) and not period.has(instant))
+  }
+
+  @reschedule(Schedule { free: @periods, shifts: [period] }, period.from)
 }
 
 // Returns when an allowance runs out, if it began at `start`. Returns none if there aren't enough

@@ -3,7 +3,7 @@
 
 import ./checksum
 import ./game { Pass, Refusal, TurnId }
-import ./hours { Allowance, Schedule }
+import ./hours { Allowance, Period, Schedule }
 import ./ids
 import ./instructions { Instruction }
 import ./pile { EffectId, Play, Resolution, Seat }
@@ -16,6 +16,7 @@ pub type Report =
   | advance(Moment)
   | resolve(EffectId, List<EffectId>, Moment)
   | set_schedule(Seat, Schedule, Moment)
+  | report_outage(Period)
   | pass(TurnId, Seat)
   | set_instruction(Seat, Instruction)
 
@@ -29,6 +30,7 @@ pub fn answer(edit referee: Referee, report: Report) -> Answer {
       :advance(now) => return :passed(referee.advance(now))
       :resolve(effect, cancels, now) => return :resolved(referee.resolve(effect, cancels, now))
       :set_schedule(seat, schedule, now) => referee.set_schedule(seat, schedule, now)
+      :report_outage(outage) => referee.report_outage(outage)
       :pass(turn, seat) => referee.pass(turn, seat)
       :set_instruction(seat, instruction) => referee.set_instruction(seat, instruction)
     }

@@ -10,7 +10,7 @@ import bytes { Bytes }
 
 import ./checksum
 import ./game { Game, Pass, Refusal, Status, Turn, TurnId }
-import ./hours { Allowance, Schedule, counts_real_time }
+import ./hours { Allowance, Period, Schedule, counts_real_time }
 import ./instructions { Instruction }
 import ./pile { Effect, EffectId, Play, Resolution, Seat }
 
@@ -26,7 +26,7 @@ pub type Referee {
   claim every pub method except [set_instruction] { @instructions == old @instructions }
   claim every pub method except [pass] { @turn_passed_by_hand == old @turn_passed_by_hand }
   // A call that's added to this list also belongs in proved.stet's `Report`.
-  claim every pub method except [play, respond, advance, resolve, set_schedule] {
+  claim every pub method except [play, respond, advance, resolve, set_schedule, report_outage] {
     identical(@game, old @game)
   }
   // A pass by hand can't carry over to a later turn, since each turn has a higher number.
@@ -46,9 +46,11 @@ pub type Referee {
       (old @game.pile.effects).has(effect) or Int(effect.id) > old @game.pile.played
     }
   }
-  // Only a player's schedule changes their time.
+  // Only a player's schedule or an outage changes their time.
   claim every pub method { @game.allowance == old @game.allowance }
-  claim every pub method except [set_schedule] { identical(@game.hours, old @game.hours) }
+  claim every pub method except [set_schedule, report_outage] {
+    identical(@game.hours, old @game.hours)
+  }
 
 Referee is Bytes
 
@@ -267,6 +269,33 @@ export fn Referee.set_schedule(edit self, seat: Seat, schedule: Schedule, now: M
   claim if fails { identical(self, old self) }
 
   @game.set_schedule(seat, schedule, now)
+}
+
+// Reports a period when the caller was down, and is dated at its end. That time counts for nobody,
+// however often it's reported, and the time that was used before it stays used.
+export fn Referee.report_outage(edit self, outage: Period) fails Refusal {
+  claim succeeds == (outage.until >= old @game.changed_at)
+  claim if succeeds {
+    every seat, free in old @game.hours {
+      every instant: Int {
+        @game.hours[seat].has(instant) == (free.has(instant) and not outage.has(instant))
+      }
+    }
+  }
+
+  claim if succeeds {
+    identical(@game.pile, old @game.pile)
+      and @game.passed == old @game.passed
+      and @game.changed_at == outage.until
+  }
+
+  // Nobody loses their turn or is asked again.
+  claim @question()?.id == (old self).question()?.id
+  claim if (old self).status() is :waiting(turn) { @is_turn_of(turn.id, turn.seat) }
+
+  claim if fails { identical(self, old self) }
+
+  @game.report_outage(outage)
 }
 
 // Replaces a player's standing instruction, even for a turn that's in progress. This is secret.

@@ -5,7 +5,7 @@ import random
 
 import ../game { Pass, Refusal, Status, Turn, TurnId }
 import ../helpers { between, hour }
-import ../hours { Schedule }
+import ../hours { Period, Schedule }
 import ../instructions { Instruction, Trigger }
 import ../pile { Effect, EffectId, Play, Resolution, Target }
 import ../proved { Report, answer }
@@ -30,8 +30,8 @@ data Model {
   // Who has still to pass, starting with the player whose turn it is.
   queue: List<Size> = [],
   turn: Int = 0,
-  stopwatch: Int = 0,
-  ran_out_at: Int = 0,
+  // The hours that have counted against this turn, in order.
+  stopwatch: List<Int> = [],
   has_passed_by_hand: Bool = false,
 }
 
@@ -48,7 +48,7 @@ fn Player.schedule(self) -> Schedule {
 }
 
 fn Model.begin_turn(edit self) {
-  (@turn, @stopwatch, @has_passed_by_hand) = (@turn + 1, 0, false)
+  (@turn, @stopwatch, @has_passed_by_hand) = (@turn + 1, [], false)
   @changed_at = @now
 }
 
@@ -62,16 +62,12 @@ fn Model.ask_everyone_again(edit self) {
 
 // Lets an hour go by, whether or not the caller is awake.
 fn Model.tick(edit self) {
-  if @queue.first() is some(seat) and @players[seat].is_free(@now) {
-    @stopwatch += 1
-    if @stopwatch == @allowance { @ran_out_at = @now + 1 }
-  }
-
+  if @queue.first() is some(seat) and @players[seat].is_free(@now) { @stopwatch.push(@now) }
   @now += 1
 }
 
 fn Model.announce(edit self) -> Pass? {
-  if @stopwatch < @allowance { return none }
+  if @stopwatch.size < @allowance { return none }
 
   pass = Pass { turn: TurnId(@turn), seat: @queue.remove(0) }
   @passed.push(pass.seat)
@@ -83,12 +79,12 @@ fn Model.announce(edit self) -> Pass? {
 fn Model.deadline(self) -> Int? {
   seat = try @queue.first()
   var future = copy self
-  while future.stopwatch < @allowance {
+  while future.stopwatch.size < @allowance {
     if @players[seat].free.all(span => span.until <= future.now) { return none }
     future.tick()
   }
 
-  future.ran_out_at
+  future.stopwatch[@allowance - 1] + 1
 }
 
 fn Model.status(self) -> Status {
@@ -199,6 +195,16 @@ fn declare_hours(edit rng: random.Rng, edit referee: Referee, edit model: Model,
   model.changed_at = model.now
 }
 
+// It may have begun in an earlier turn, overlap another, or be reported a while after its end.
+fn report_an_outage(edit rng: random.Rng, edit referee: Referee, edit model: Model) {
+  for _ in 0..rng.below(4) { model.tick() }
+  until = max(model.changed_at, model.now - rng.below(3))
+  from = until - rng.below(6)
+  referee.report_outage(between(from, until))
+  model.stopwatch.retain(counted => not (from <= counted < until))
+  model.changed_at = until
+}
+
 // Returns reports that each have one thing wrong with them, and why each should be refused.
 fn mistakes(edit rng: random.Rng, model: Model) -> List<(Report, Refusal)> {
   (now, too_early) = (hour(model.now), hour(model.changed_at) - 1us)
@@ -211,6 +217,7 @@ fn mistakes(edit rng: random.Rng, model: Model) -> List<(Report, Refusal)> {
   var found: List<(Report, Refusal)> = [
     (:advance(too_early), :clock_went_back),
     (:set_schedule(seat, schedule, too_early), :clock_went_back),
+    (:report_outage(Period { from: too_early - 1h, until: too_early }), :clock_went_back),
     (:set_schedule(stranger, schedule, now), :no_such_seat(stranger)),
     (:set_instruction(stranger, :always_ask), :no_such_seat(stranger)),
     (
@@ -269,7 +276,7 @@ fn make_mistakes(edit rng: random.Rng, edit referee: Referee, model: Model) {
 
 fn take_a_step(edit rng: random.Rng, edit referee: Referee, edit model: Model) {
   seat = rng.below(model.players.size)
-  match rng.below(21) {
+  match rng.below(23) {
     // Cards come in flurries, so that piles grow tall and still have time to empty.
     0 => if model.pile.size < 3 or rng.below(8) == 0 {
       for _ in 0..=rng.below(4) { play_a_card(edit rng, edit referee, edit model) }
@@ -295,6 +302,7 @@ fn take_a_step(edit rng: random.Rng, edit referee: Referee, edit model: Model) {
       expect referee.advance(hour(model.now)) == model.announce()
     }
     16 => make_mistakes(edit rng, edit referee, model)
+    17 | 18 => report_an_outage(edit rng, edit referee, edit model)
     else => {
       model.tick()
       expect referee.advance(hour(model.now)) == model.announce()
