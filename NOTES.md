@@ -14,9 +14,6 @@
    up for good by withdrawing their hours. The alternative is a limit in days on any turn.
 4. **Should a standing instruction be able to play a card?** It can only pass, since the referee
    doesn't know what anybody holds.
-5. **Should a player's time run while the station's program is down?** It does. If the program stops
-   just before it sends a question, and is down for that player's whole allowance, they're asked and
-   passed in the same moment. The alternative is a call that restarts the turn after an outage.
 6. **Should `play` be able to tell a repeat from a new card?** It names no turn, so a repeat that
    arrives with a fresh date, once the pile is empty again, is played twice. The alternative is that
    `play` names the empty pile by an id, as `respond` names its turn. Every caller would have to change.
@@ -32,7 +29,7 @@
 1. The latest response resolves first.
 2. Nothing resolves until every one of us has passed since the pile last changed.
 3. Only the player whose turn it is may respond, and turns go round the table in order.
-4. My time runs only in the hours that I declared free, and I get all of it.
+4. My time runs only in my declared free hours, outside reported outages, and I get all of it.
 5. Nobody can tell from what's announced, or when, whether I passed by hand, by instruction or by
    running out of time, or what I hold.
 6. I'm always asked, unless I've passed or my own instruction says to pass.
@@ -42,6 +39,7 @@
    taken for another's, apart from questions 6 and 7.
 10. No card leaves the pile without the table hearing that it resolved or was canceled.
 11. A new schedule leaves the turn in progress as it is, apart from its own player's deadline.
+12. An outage shows nobody how I passed, or whether I was asked.
 
 ## Other rules
 - Any player may play on an empty pile, as far as the referee is concerned. Only the caller knows
@@ -62,6 +60,13 @@
   repeat the periods that still stand.
 - A card may only target a seat at the table or an effect that's on the pile. An effect whose target
   has since gone still resolves, and canceling what has gone does nothing.
+- An outage leaves the turn in progress with its id, its player and any pass by hand. Time used
+  before it stays used, so a turn that had already run out is still due.
+- An outage may have begun at any time, and may be reported on an empty pile. Repeated or overlapping
+  ones give their time back once.
+- When the small caller takes over a game, it tells the sender of a waiting report that's refused,
+  and carries on. It accepts a waiting play unless that's dated before the saved game's latest change.
+  A play or a schedule from during the outage that only turns up afterward is refused.
 - A report that's dated before the game's latest change is refused. So after one that's wrongly dated
   far ahead, the caller has to restore an earlier save.
 - A save from before there were checksums is still restored, though damage to it may go unnoticed.

@@ -7,7 +7,7 @@ keeps the clock and sends the messages.
 - **Turns** start at the seat after whoever played the top effect, and end with that player. When
   everyone has passed, the top effect resolves. A response or a resolution starts a new round.
 - **Time.** Each turn lasts for an allowance, such as 30 minutes, which only runs during that
-  player's declared free hours and outside their shifts.
+  player's declared free hours, outside their shifts and outside the outages that you report.
 - **Standing instructions** are secret. One can pass unless the pile targets the player or their
   card, holds a certain player's card, or holds a card with a certain tag.
 - **Every pass is announced when the turn's time runs out,** whether it was made by hand, by
@@ -65,6 +65,7 @@ fn main() -> Result<(), Box<dyn std::error::Error>> {
 | `advance` | The time. It returns the pass to announce, if one is due | Everyone |
 | `resolve` | The ready effect was carried out, and which others it cancels | Everyone |
 | `set_schedule` | A player's free hours and shifts from now on, as dated periods | Everyone |
+| `report_outage` | A period when your program was down, which counts for nobody | Everyone |
 | `status`, `pile`, `passed` | Where the game stands | Everyone |
 | `question` | Whom to ask, if anyone | That player |
 | `pass`, `set_instruction` | A pass by hand, or a standing instruction | That player |
@@ -75,8 +76,19 @@ and call `advance` from a timer, never because a pass or an instruction has arri
 
 The next turn begins at the time that you give `play`, `respond`, `advance` or `resolve`. So give them
 the real time, and not when a message was sent or a deadline was missed, or that turn may be over
-before its player hears of it. After an outage, first report the schedules that are waiting, in order
-and with the times when they were sent. Then report the responses, and only then call `advance`.
+before its player hears of it.
+
+After an outage, report these in order, and announce no deadline until the outage is in.
+`Station::take_over` in hosts/rust does that.
+
+1. The schedules that are waiting, oldest first and with the times when they were sent.
+2. The outage. It's dated at its end, which becomes the game's latest change.
+3. The responses or the play that are waiting.
+4. `advance`.
+
+The library takes your word for an outage. If you can't tell when your program stopped, give the
+last time when you know that it was running. Take that from a timer or a public report, and never
+from a pass, an instruction or the save that followed one, or the new deadline would give it away.
 
 ## What's proved
 

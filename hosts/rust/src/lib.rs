@@ -1,6 +1,7 @@
 //! A small version of the station's program. It knows the cards and writes the messages, and leaves
 //! every question of order and time to the referee.
 use std::error::Error;
+use std::fmt::Display;
 use std::time::{Duration, SystemTime, UNIX_EPOCH};
 
 use stet_referee::{
@@ -21,6 +22,15 @@ pub struct Message {
     pub text: String,
 }
 
+/// The reports that players sent while the station was down, each kind in the order it arrived.
+#[derive(Default)]
+pub struct Backlog {
+    /// Each has its player's seat and its date.
+    pub schedules: Vec<(usize, Schedule, SystemTime)>,
+    pub responses: Vec<(TurnId, Play)>,
+    pub plays: Vec<(Play, SystemTime)>,
+}
+
 pub struct Station {
     pub referee: Referee,
     pub sent: Vec<Message>,
@@ -31,19 +41,48 @@ pub struct Station {
 }
 
 impl Station {
-    /// Takes over a new or a restored game, and tells everyone where it stands.
-    pub fn new(referee: Referee, now: SystemTime) -> Result<Station> {
-        let mut station = Station { referee, sent: Vec::new(), announced: None, asked: None, now };
-        station.carry_on(now)?;
+    /// Starts a game. A saved one has to be taken over, so that its outage can't be left out.
+    pub fn new(schedules: &[Schedule], allowance: Duration, now: SystemTime) -> Result<Station> {
+        Ok(Station::running(Referee::new(schedules, allowance.into(), now)?, now))
+    }
+
+    /// Takes over a saved game at the end of an outage, and tells everyone where it stands.
+    pub fn take_over(saved: &[u8], outage: Period, mut backlog: Backlog) -> Result<Station> {
+        let now = outage.until;
+        let mut station = Station::running(Referee::restore(saved)?, now);
+
+        // Once the outage is the game's latest change, every waiting play would look like a repeat.
+        backlog.plays.retain(|(play, dated)| {
+            let outcome = station.check_date_of_play(*dated);
+            station.tell_if_refused(play.seat, outcome)
+        });
+
+        // These go straight to the referee, since no deadline is right until it has had the outage.
+        backlog.schedules.sort_by_key(|(_, _, dated)| *dated);
+        for (seat, schedule, dated) in backlog.schedules {
+            let outcome = station.referee.set_schedule(seat, &schedule, dated);
+            station.tell_if_refused(seat, outcome);
+        }
+        station.referee.report_outage(&outage)?;
+
+        for (turn, play) in backlog.responses {
+            let outcome = station.respond(turn, &play, now);
+            station.tell_if_refused(play.seat, outcome);
+        }
+        for (play, _) in backlog.plays {
+            let outcome = station.play(&play, now);
+            station.tell_if_refused(play.seat, outcome);
+        }
+        station.wake(now)?;
         Ok(station)
     }
 
+    fn running(referee: Referee, now: SystemTime) -> Station {
+        Station { referee, sent: Vec::new(), announced: None, asked: None, now }
+    }
+
     pub fn play(&mut self, play: &Play, dated: SystemTime) -> Result<EffectId> {
-        if self.referee.status()? == Status::Idle {
-            // No pass can be due, so this only refuses a date from before the game's latest change.
-            // A play names no turn, and nothing else would show that it's a repeat.
-            self.referee.advance(dated)?;
-        }
+        self.check_date_of_play(dated)?;
         let now = self.arrival(dated);
         let id = self.referee.play(play, now)?;
         self.send(None, format!("{} plays {}.", name_of(play.seat), play.card), now);
@@ -119,6 +158,27 @@ impl Station {
     /// began at its own date would be running, or over, before its player had heard of it.
     fn arrival(&self, dated: SystemTime) -> SystemTime {
         dated.max(self.now)
+    }
+
+    /// A play names no turn, and nothing but its date would show that it's a repeat.
+    fn check_date_of_play(&mut self, dated: SystemTime) -> Result<()> {
+        if self.referee.status()? == Status::Idle {
+            // No pass can be due, so this only refuses a date from before the game's latest change.
+            self.referee.advance(dated)?;
+        }
+        Ok(())
+    }
+
+    /// One bad report in a backlog mustn't hold up the game. Returns whether it was accepted.
+    fn tell_if_refused<T>(
+        &mut self,
+        seat: usize,
+        outcome: std::result::Result<T, impl Display>,
+    ) -> bool {
+        if let Err(why) = &outcome {
+            self.send(Some(seat), format!("Your message was refused: {why}."), self.now);
+        }
+        outcome.is_ok()
     }
 
     fn carry_on(&mut self, now: SystemTime) -> Result<()> {

@@ -2,15 +2,14 @@
 use std::time::Duration;
 
 use station::{at, card, daily, day_and_time, name_of, Result, Station, ANN, BOB, CY};
-use stet_referee::{Instruction, Period, Referee, Schedule, Target, Trigger};
+use stet_referee::{Instruction, Period, Schedule, Target, Trigger};
 
 fn main() -> Result<()> {
     let ann = Schedule { free: daily(7, 9, 7), shifts: vec![] };
     let bob = Schedule { free: daily(14, 17, 7), shifts: vec![] };
     let cy = Schedule { free: daily(23, 26, 7), shifts: vec![] };
     let allowance = Duration::from_secs(30 * 60);
-    let referee = Referee::new(&[ann, bob.clone(), cy], allowance.into(), at(1, 8, 0))?;
-    let mut station = Station::new(referee, at(1, 8, 0))?;
+    let mut station = Station::new(&[ann, bob.clone(), cy], allowance, at(1, 8, 0))?;
 
     let unless_targeted = Instruction::PassUnless(vec![Trigger::Targeted]);
     station.set_instruction(BOB, &unless_targeted, at(1, 8, 0))?;

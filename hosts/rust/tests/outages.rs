@@ -1,8 +1,8 @@
 //! Plays random games of two to nine players, with outages and reports that arrive late.
 use std::time::{Duration, SystemTime, UNIX_EPOCH};
 
-use station::{at, card, daily, day_and_time, name_of, Message, Result, Station};
-use stet_referee::{Instruction, Referee, Schedule, Target};
+use station::{at, card, daily, day_and_time, name_of, Backlog, Message, Result, Station};
+use stet_referee::{Instruction, Period, Schedule, Target};
 
 const MINUTE: Duration = Duration::from_secs(60);
 const ALLOWANCE: Duration = Duration::from_secs(30 * 60);
@@ -98,7 +98,7 @@ fn play_a_game(seed: u64) -> Result<()> {
     let schedules: Vec<Schedule> = hours.iter().map(Hours::schedule).collect();
     let mut now = at(3, 0, 0);
     let mut watch = Stopwatch { hours, seat: None, used: Duration::ZERO, now };
-    let mut station = Station::new(Referee::new(&schedules, ALLOWANCE.into(), now)?, now)?;
+    let mut station = Station::new(&schedules, ALLOWANCE, now)?;
 
     for _ in 0..100 {
         let (began, before) = (now, station.turn()?);
@@ -120,9 +120,16 @@ fn play_a_game(seed: u64) -> Result<()> {
 }
 
 /// The station is down until then, so whatever is sent before that has to wait.
-fn restart(station: &mut Station, watch: &mut Stopwatch, at: SystemTime) -> Result<()> {
-    watch.now = at;
-    *station = Station::new(Referee::restore(&station.referee.save()?)?, at)?;
+fn restart(
+    station: &mut Station,
+    watch: &mut Stopwatch,
+    until: SystemTime,
+    backlog: Backlog,
+) -> Result<()> {
+    let outage = Period { from: watch.now, until };
+    *station = Station::take_over(&station.referee.save()?, outage, backlog)?;
+    watch.now = until;
+    assert!(station.sent.iter().all(|it| !it.text.contains("refused")), "{:?}", station.sent);
     Ok(())
 }
 
@@ -135,26 +142,34 @@ fn take_a_step(
 ) -> Result<SystemTime> {
     let seat = dice.below(watch.hours.len() as u64) as usize;
     let (earlier, later) = (now - dice.delay(), now + dice.delay());
+    let pile_is_low = station.referee.pile()?.len() < 3;
+    let mut backlog = Backlog::default();
     match (dice.below(10), station.turn()?) {
-        (0, _) => {
-            restart(station, watch, later)?;
+        (0, turn) => {
+            if let Some(turn) = turn.filter(|_| pile_is_low && dice.below(2) == 0) {
+                backlog.responses.push((turn.id, card(turn.seat, "Flare", Target::Player(seat))));
+            }
+            restart(station, watch, later, backlog)?;
             return Ok(later);
         }
         (1, _) => {
-            restart(station, watch, later)?;
-            watch.hours[seat] = dice.hours();
-            station.set_schedule(seat, &watch.hours[seat].schedule(), now)?;
+            for _ in 0..=dice.below(3) {
+                let seat = dice.below(watch.hours.len() as u64) as usize;
+                watch.hours[seat] = dice.hours();
+                backlog.schedules.push((seat, watch.hours[seat].schedule(), now));
+            }
+            restart(station, watch, later, backlog)?;
             return Ok(later);
         }
         (2, _) => station.wake(earlier)?,
         (3, _) => station.set_instruction(seat, &Instruction::PassUnless(vec![]), earlier)?,
         (4, _) => station.set_instruction(seat, &Instruction::AlwaysAsk, earlier)?,
-        (5, Some(turn)) if station.referee.pile()?.len() < 3 => {
+        (5, Some(turn)) if pile_is_low => {
             station.respond(turn.id, &card(turn.seat, "Flare", Target::Player(seat)), earlier)?;
         }
         (5 | 6, None) => {
-            restart(station, watch, later)?;
-            station.play(&card(seat, "Blizzard", Target::Player(0)), now)?;
+            backlog.plays.push((card(seat, "Blizzard", Target::Player(0)), now));
+            restart(station, watch, later, backlog)?;
             let deadline = station.alarm()?.expect("the schedules outlast the game");
             assert!(deadline >= later + ALLOWANCE, "the first turn was cut short");
             return Ok(later);

@@ -1,6 +1,6 @@
-use std::time::Duration;
+use std::time::{Duration, SystemTime};
 
-use station::{at, card, daily, Message, Result, Station, ANN, BOB, CY};
+use station::{at, card, daily, Backlog, Message, Result, Station, ANN, BOB, CY};
 use stet_referee::{stet, Instruction, Period, Referee, Refusal, Schedule, Target};
 
 const ALLOWANCE: Duration = Duration::from_secs(30 * 60);
@@ -12,9 +12,14 @@ fn schedules() -> [Schedule; 3] {
 /// Ann has aimed a Blizzard at Cy, and Bob has until 14:30.
 fn blizzard() -> Result<Station> {
     let now = at(1, 8, 0);
-    let mut station = Station::new(Referee::new(&schedules(), ALLOWANCE.into(), now)?, now)?;
+    let mut station = Station::new(&schedules(), ALLOWANCE, now)?;
     station.play(&card(ANN, "Blizzard", Target::Player(CY)), now)?;
     Ok(station)
+}
+
+/// The station goes down in Bob's turn, and comes back at noon on day 3.
+fn after_a_power_cut(from: SystemTime, backlog: Backlog) -> Result<Station> {
+    Station::take_over(&blizzard()?.referee.save()?, Period { from, until: at(3, 12, 0) }, backlog)
 }
 
 /// Plays to the end, and returns every message that Bob's opponents get.
@@ -58,9 +63,7 @@ fn a_player_who_withdraws_an_instruction_is_asked_at_once() -> Result<()> {
 
 #[test]
 fn a_game_survives_a_power_cut_of_two_days() -> Result<()> {
-    let saved = blizzard()?.referee.save()?;
-    let mut station = Station::new(Referee::restore(&saved)?, at(3, 12, 0))?;
-    station.wake(at(3, 12, 0))?;
+    let station = after_a_power_cut(at(1, 14, 30), Backlog::default())?;
     assert_eq!(station.referee.passed()?, [BOB]);
     assert_eq!(station.alarm()?, Some(at(3, 23, 30)));
 
@@ -71,8 +74,7 @@ fn a_game_survives_a_power_cut_of_two_days() -> Result<()> {
 
 #[test]
 fn an_alarm_that_was_missed_costs_the_next_player_no_time() -> Result<()> {
-    let saved = blizzard()?.referee.save()?;
-    let mut station = Station::new(Referee::restore(&saved)?, at(3, 12, 0))?;
+    let mut station = after_a_power_cut(at(1, 14, 30), Backlog::default())?;
     station.sleep_until(at(3, 13, 0))?;
     assert_eq!(station.referee.passed()?, [BOB]);
     assert_eq!(station.alarm()?, Some(at(3, 23, 30)));
@@ -91,10 +93,8 @@ fn a_schedule_that_arrives_after_a_missed_alarm_does_not_stop_the_game() -> Resu
 
 #[test]
 fn a_response_that_waited_out_an_outage_costs_the_next_player_no_time() -> Result<()> {
-    let saved = blizzard()?.referee.save()?;
-    let mut station = Station::new(Referee::restore(&saved)?, at(3, 12, 0))?;
-    let turn = station.turn()?.unwrap().id;
-    station.respond(turn, &card(BOB, "Flare", Target::Player(CY)), at(1, 14, 10))?;
+    let responses = vec![(blizzard()?.turn()?.unwrap().id, card(BOB, "Flare", Target::Player(CY)))];
+    let mut station = after_a_power_cut(at(1, 14, 5), Backlog { responses, ..Backlog::default() })?;
     station.sleep_until(at(3, 13, 0))?;
     assert_eq!(station.referee.pile()?.len(), 2);
     assert_eq!(station.alarm()?, Some(at(3, 23, 30)));
@@ -102,11 +102,11 @@ fn a_response_that_waited_out_an_outage_costs_the_next_player_no_time() -> Resul
 }
 
 #[test]
-fn a_shift_that_was_reported_during_an_outage_counts_from_when_it_was_sent() -> Result<()> {
-    let saved = blizzard()?.referee.save()?;
-    let mut station = Station::new(Referee::restore(&saved)?, at(3, 12, 0))?;
+fn a_shift_that_was_held_up_by_an_outage_counts_from_when_it_was_sent() -> Result<()> {
     let shifts = vec![Period { from: at(1, 14, 10), until: at(3, 0, 0) }];
-    station.set_schedule(BOB, &Schedule { free: daily(14, 17, 7), shifts }, at(1, 14, 10))?;
+    let schedules = vec![(BOB, Schedule { free: daily(14, 17, 7), shifts }, at(1, 14, 10))];
+    let mut station =
+        after_a_power_cut(at(1, 14, 20), Backlog { schedules, ..Backlog::default() })?;
     station.sleep_until(at(3, 13, 0))?;
     assert_eq!(station.alarm()?, Some(at(3, 14, 20)));
     Ok(())
@@ -135,7 +135,7 @@ fn a_repeat_of_a_play_is_refused_if_it_has_its_first_date() -> Result<()> {
 fn a_fourth_player_gets_their_turn() -> Result<()> {
     let now = at(1, 8, 0);
     let schedules = vec![Schedule::with_defaults(daily(7, 9, 7)); 4];
-    let mut station = Station::new(Referee::new(&schedules, ALLOWANCE.into(), now)?, now)?;
+    let mut station = Station::new(&schedules, ALLOWANCE, now)?;
     station.play(&card(CY, "Blizzard", Target::Player(ANN)), now)?;
     assert_eq!(station.sent[1].text, "Seat 3 has until day 1 08:30.");
     assert_eq!(station.sent[2].to, Some(3));
@@ -175,6 +175,8 @@ fn a_bad_argument_is_rejected_and_the_game_goes_on() -> Result<()> {
     let mut station = blizzard()?;
     let backward = Schedule::with_defaults(vec![Period { from: at(1, 23, 0), until: at(1, 2, 0) }]);
     let error = station.set_schedule(BOB, &backward, now).unwrap_err();
+    assert!(error.to_string().contains("a period can't end before it begins"));
+    let error = station.referee.report_outage(&backward.free[0]).unwrap_err();
     assert!(error.to_string().contains("a period can't end before it begins"));
     assert_eq!(station.alarm()?, Some(at(1, 14, 30)));
     Ok(())
