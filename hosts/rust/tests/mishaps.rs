@@ -163,3 +163,41 @@ fn a_play_that_waited_out_a_power_cut_counts_unless_it_is_a_repeat() -> Result<(
     );
     Ok(())
 }
+
+#[test]
+fn a_message_that_is_dated_a_year_ahead_counts_when_it_arrives() -> Result<()> {
+    let mut station = blizzard()?;
+    station.sleep_until(at(0, 9, 10))?;
+    let turn = station.turn()?.unwrap().id;
+    station.respond(turn, &card(BOB, "Flare", Target::Player(ANN)), at(365, 9, 10))?;
+    assert_eq!(
+        news(&mut station),
+        [
+            "day 0 09:10 to all: Bob responds with Flare.",
+            "day 0 09:10 to all: Cy has until day 0 09:40.",
+            "day 0 09:10 to Cy: Will you respond to Flare?",
+        ]
+    );
+
+    station.sleep_until(at(0, 9, 20))?;
+    station.set_schedule(CY, &days_with_a_shift(at(0, 9, 20), at(0, 10, 0)), at(365, 9, 20))?;
+    assert_eq!(news(&mut station), ["day 0 09:20 to all: Cy has until day 0 10:20."]);
+    Ok(())
+}
+
+#[test]
+fn a_wrong_date_on_a_waiting_schedule_does_not_shut_out_the_others() -> Result<()> {
+    let schedules = vec![
+        (CY, days(), at(365, 9, 30)),
+        (BOB, days_with_a_shift(at(0, 11, 0), at(0, 12, 0)), at(0, 10, 0)),
+    ];
+    let backlog = Backlog { schedules, ..Backlog::default() };
+    assert_eq!(
+        news(&mut power_cut(&blizzard()?, at(0, 9, 10), backlog)?),
+        [
+            "day 0 11:00 to all: Bob has until day 0 12:20.",
+            "day 0 11:00 to Bob: Will you respond to Blizzard?",
+        ]
+    );
+    Ok(())
+}
