@@ -1,4 +1,4 @@
-//! Plays random games of two to nine players, with outages and reports that arrive late.
+//! Plays random games of two to nine players, with outages, late reports and wrong dates.
 use std::time::{Duration, SystemTime, UNIX_EPOCH};
 
 use station::{at, card, daily, day_and_time, name_of, Backlog, Message, Result, Station};
@@ -17,6 +17,11 @@ impl Dice {
 
     fn delay(&mut self) -> Duration {
         Duration::from_secs(60 * [0, 1, 20, 90, 3000][self.below(5) as usize])
+    }
+
+    /// How far ahead a player's clock is.
+    fn lead(&mut self) -> Duration {
+        self.delay() * [0, 1, 200][self.below(3) as usize]
     }
 
     fn hours(&mut self) -> Hours {
@@ -87,7 +92,7 @@ impl Stopwatch {
 }
 
 #[test]
-fn nobody_loses_time_to_an_outage_or_a_report_that_was_held_up() -> Result<()> {
+fn nobody_loses_time_to_an_outage_a_late_report_or_a_wrong_date() -> Result<()> {
     (0..200).try_for_each(play_a_game)
 }
 
@@ -142,9 +147,11 @@ fn take_a_step(
 ) -> Result<SystemTime> {
     let seat = dice.below(watch.hours.len() as u64) as usize;
     let (earlier, later) = (now - dice.delay(), now + dice.delay());
+    let ahead = now + dice.lead();
+    let any_date = [earlier, ahead][dice.below(2) as usize];
     let pile_is_low = station.referee.pile()?.len() < 3;
     let mut backlog = Backlog::default();
-    match (dice.below(10), station.turn()?) {
+    match (dice.below(12), station.turn()?) {
         (0, turn) => {
             if let Some(turn) = turn.filter(|_| pile_is_low && dice.below(2) == 0) {
                 backlog.responses.push((turn.id, card(turn.seat, "Flare", Target::Player(seat))));
@@ -153,26 +160,34 @@ fn take_a_step(
             return Ok(later);
         }
         (1, _) => {
+            let dates: Vec<_> = watch.hours.iter().map(|_| now + dice.lead()).collect();
             for _ in 0..=dice.below(3) {
                 let seat = dice.below(watch.hours.len() as u64) as usize;
                 watch.hours[seat] = dice.hours();
-                backlog.schedules.push((seat, watch.hours[seat].schedule(), now));
+                backlog.schedules.push((seat, watch.hours[seat].schedule(), dates[seat]));
             }
             restart(station, watch, later, backlog)?;
             return Ok(later);
         }
         (2, _) => station.wake(earlier)?,
-        (3, _) => station.set_instruction(seat, &Instruction::PassUnless(vec![]), earlier)?,
-        (4, _) => station.set_instruction(seat, &Instruction::AlwaysAsk, earlier)?,
+        (3, _) => station.set_instruction(seat, &Instruction::PassUnless(vec![]), any_date)?,
+        (4, _) => station.set_instruction(seat, &Instruction::AlwaysAsk, any_date)?,
         (5, Some(turn)) if pile_is_low => {
-            station.respond(turn.id, &card(turn.seat, "Flare", Target::Player(seat)), earlier)?;
+            station.respond(turn.id, &card(turn.seat, "Flare", Target::Player(seat)), any_date)?;
         }
         (5 | 6, None) => {
-            backlog.plays.push((card(seat, "Blizzard", Target::Player(0)), now));
+            backlog.plays.push((card(seat, "Blizzard", Target::Player(0)), ahead));
             restart(station, watch, later, backlog)?;
             let deadline = station.alarm()?.expect("the schedules outlast the game");
             assert!(deadline >= later + ALLOWANCE, "the first turn was cut short");
             return Ok(later);
+        }
+        (7, None) => {
+            station.play(&card(seat, "Blizzard", Target::Player(0)), ahead)?;
+        }
+        (8, _) => {
+            watch.hours[seat] = dice.hours();
+            station.set_schedule(seat, &watch.hours[seat].schedule(), ahead)?;
         }
         _ => {
             station.sleep_until(later)?;
