@@ -17,10 +17,6 @@
 6. **Should `play` be able to tell a repeat from a new card?** It names no turn, so a repeat that
    arrives with a fresh date, once the pile is empty again, is played twice. The alternative is that
    `play` names the empty pile by an id, as `respond` names its turn. Every caller would have to change.
-7. **How should the table undo a report that's dated far ahead?** It's accepted, and the only way
-   back is an earlier save. That gives out the same ids again, so a response from the abandoned game
-   can be accepted in the restored one. The alternatives are a limit on how far a report may jump,
-   which a long outage would also hit, or a restore that skips the ids that were used.
 8. **Is any game still kept in a save from before there were checksums?** Those are restored, and
    about half of the changes to one byte of a sample came back as a different game. If there's none,
    they should all be refused.
@@ -40,6 +36,7 @@
 10. No card leaves the pile without the table hearing that it resolved or was canceled.
 11. A new schedule leaves the turn in progress as it is, apart from its own player's deadline.
 12. An outage shows nobody how I passed, or whether I was asked.
+13. A date on a player's message never moves the small caller's clock.
 
 ## Other rules
 - Any player may play on an empty pile, as far as the referee is concerned. Only the caller knows
@@ -67,7 +64,9 @@
 - When the small caller takes over a game, it tells the sender of a waiting report that's refused,
   and carries on. It accepts a waiting play unless that's dated before the saved game's latest change.
   A play or a schedule from during the outage that only turns up afterward is refused.
-- A report that's dated before the game's latest change is refused. So after one that's wrongly dated
-  far ahead, the caller has to restore an earlier save.
+- The library refuses a report that's dated before the game's latest change. So a caller that gives it
+  a date far ahead has to restore an earlier save.
+- In the small caller, a play, response, schedule or instruction that's dated later than its clock
+  takes effect at the clock's time. So of the schedules that waited out an outage, such a one is last.
 - A save from before there were checksums is still restored, though damage to it may go unnoticed.
   Saving that game again adds one. A build from before then can't read today's saves.

@@ -74,9 +74,11 @@ fn main() -> Result<(), Box<dyn std::error::Error>> {
 Your program has to keep its side of the secret. Tell the table nothing about the last three rows,
 and call `advance` from a timer, never because a pass or an instruction has arrived.
 
-The next turn begins at the time that you give `play`, `respond`, `advance` or `resolve`. So give them
-the real time, and not when a message was sent or a deadline was missed, or that turn may be over
-before its player hears of it.
+The library takes your word for the time, so use your own clock. The next turn begins at the time
+that you give `play`, `respond`, `advance` or `resolve`. If that's when a message was sent or a deadline
+was missed, the turn may be over before its player hears of it. A schedule may keep the time when it
+was sent, but never give any call a date that's later than your clock. It would be accepted, and every
+report with a true date would then be refused.
 
 After an outage, report these in order, and announce no deadline until the outage is in.
 `Station::take_over` in hosts/rust does that.

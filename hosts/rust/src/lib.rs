@@ -36,7 +36,8 @@ pub struct Station {
     pub sent: Vec<Message>,
     announced: Option<Turn>,
     asked: Option<TurnId>,
-    /// The station's clock, which never goes back. It dates passes, so no secret call may move it.
+    /// The station's clock, which never goes back. Only `wake` and `sleep_until` move it, so bring
+    /// it up to date before handing over a message. A player's date is never taken for the time.
     now: SystemTime,
 }
 
@@ -58,9 +59,9 @@ impl Station {
         });
 
         // These go straight to the referee, since no deadline is right until it has had the outage.
-        backlog.schedules.sort_by_key(|(_, _, dated)| *dated);
+        backlog.schedules.sort_by_key(|(_, _, dated)| now.min(*dated));
         for (seat, schedule, dated) in backlog.schedules {
-            let outcome = station.referee.set_schedule(seat, &schedule, dated);
+            let outcome = station.referee.set_schedule(seat, &schedule, now.min(dated));
             station.tell_if_refused(seat, outcome);
         }
         station.referee.report_outage(&outage)?;
@@ -83,30 +84,30 @@ impl Station {
 
     pub fn play(&mut self, play: &Play, dated: SystemTime) -> Result<EffectId> {
         self.check_date_of_play(dated)?;
-        let now = self.arrival(dated);
-        let id = self.referee.play(play, now)?;
-        self.send(None, format!("{} plays {}.", name_of(play.seat), play.card), now);
-        self.carry_on(now)?;
+        let id = self.referee.play(play, self.now)?;
+        self.send(None, format!("{} plays {}.", name_of(play.seat), play.card));
+        self.carry_on()?;
         Ok(id)
     }
 
-    pub fn respond(&mut self, turn: TurnId, play: &Play, dated: SystemTime) -> Result<EffectId> {
-        let now = self.arrival(dated);
-        let id = self.referee.respond(turn, play, now)?;
-        self.send(None, format!("{} responds with {}.", name_of(play.seat), play.card), now);
-        self.carry_on(now)?;
+    /// A response counts when the station gets to it. A turn that began at an earlier date would be
+    /// running, or over, before its player had heard of it.
+    pub fn respond(&mut self, turn: TurnId, play: &Play, _dated: SystemTime) -> Result<EffectId> {
+        let id = self.referee.respond(turn, play, self.now)?;
+        self.send(None, format!("{} responds with {}.", name_of(play.seat), play.card));
+        self.carry_on()?;
         Ok(id)
     }
 
-    /// A schedule begins no turn, so it keeps its own date, and a stale one can't replace a newer.
+    /// A schedule begins no turn, so it keeps a past date, and a stale one can't replace a newer.
     pub fn set_schedule(
         &mut self,
         seat: usize,
         schedule: &Schedule,
         dated: SystemTime,
     ) -> Result<()> {
-        self.referee.set_schedule(seat, schedule, dated)?;
-        self.carry_on(self.arrival(dated))
+        self.referee.set_schedule(seat, schedule, self.now.min(dated))?;
+        self.carry_on()
     }
 
     /// This is secret, so it tells the table nothing and doesn't call `wake`.
@@ -119,10 +120,10 @@ impl Station {
         &mut self,
         seat: usize,
         instruction: &Instruction,
-        dated: SystemTime,
+        _dated: SystemTime,
     ) -> Result<()> {
         self.referee.set_instruction(seat, instruction)?;
-        self.ask(self.arrival(dated))
+        self.ask()
     }
 
     pub fn turn(&self) -> Result<Option<Turn>> {
@@ -137,12 +138,13 @@ impl Station {
         Ok(self.turn()?.and_then(|turn| turn.deadline))
     }
 
-    pub fn wake(&mut self, dated: SystemTime) -> Result<()> {
-        let now = self.arrival(dated);
-        if let Some(pass) = self.referee.advance(now)? {
-            self.send(None, format!("{} passes.", name_of(pass.seat)), now);
+    /// An alarm that was missed takes effect now, so that the next player loses no time.
+    pub fn wake(&mut self, time: SystemTime) -> Result<()> {
+        self.now = self.now.max(time);
+        if let Some(pass) = self.referee.advance(self.now)? {
+            self.send(None, format!("{} passes.", name_of(pass.seat)));
         }
-        self.carry_on(now)
+        self.carry_on()
     }
 
     /// Stands in for sleeping until `end`, and wakes for each alarm on the way.
@@ -154,17 +156,11 @@ impl Station {
         Ok(())
     }
 
-    /// A held-up report or a missed alarm takes effect when the station gets to it. A turn that
-    /// began at its own date would be running, or over, before its player had heard of it.
-    fn arrival(&self, dated: SystemTime) -> SystemTime {
-        dated.max(self.now)
-    }
-
     /// A play names no turn, and nothing but its date would show that it's a repeat.
     fn check_date_of_play(&mut self, dated: SystemTime) -> Result<()> {
         if self.referee.status()? == Status::Idle {
             // No pass can be due, so this only refuses a date from before the game's latest change.
-            self.referee.advance(dated)?;
+            self.referee.advance(self.now.min(dated))?;
         }
         Ok(())
     }
@@ -176,18 +172,17 @@ impl Station {
         outcome: std::result::Result<T, impl Display>,
     ) -> bool {
         if let Err(why) = &outcome {
-            self.send(Some(seat), format!("Your message was refused: {why}."), self.now);
+            self.send(Some(seat), format!("Your message was refused: {why}."));
         }
         outcome.is_ok()
     }
 
-    fn carry_on(&mut self, now: SystemTime) -> Result<()> {
-        self.now = now;
+    fn carry_on(&mut self) -> Result<()> {
         if let Status::Ready(effect) = self.referee.status()? {
-            let resolution = self.referee.resolve(effect.id, &canceled_by(&effect), now)?;
-            self.send(None, format!("{} resolves.", effect.play.card), now);
+            let resolution = self.referee.resolve(effect.id, &canceled_by(&effect), self.now)?;
+            self.send(None, format!("{} resolves.", effect.play.card));
             for canceled in resolution.canceled {
-                self.send(None, format!("{} is canceled.", canceled.play.card), now);
+                self.send(None, format!("{} is canceled.", canceled.play.card));
             }
         }
 
@@ -198,26 +193,22 @@ impl Station {
                 Some(deadline) => format!("{name} has until {}.", day_and_time(deadline)),
                 None => format!("Waiting for {name} to declare more free hours."),
             };
-            self.send(None, text, now);
+            self.send(None, text);
         }
         self.announced = turn;
-        self.ask(now)
+        self.ask()
     }
 
-    fn ask(&mut self, now: SystemTime) -> Result<()> {
+    fn ask(&mut self) -> Result<()> {
         if let Some(turn) = self.referee.question()?.filter(|turn| Some(turn.id) != self.asked) {
             self.asked = Some(turn.id);
-            self.send(
-                Some(turn.seat),
-                format!("Will you respond to {}?", turn.effect.play.card),
-                now,
-            );
+            self.send(Some(turn.seat), format!("Will you respond to {}?", turn.effect.play.card));
         }
         Ok(())
     }
 
-    fn send(&mut self, to: Option<usize>, text: String, at: SystemTime) {
-        self.sent.push(Message { at, to, text });
+    fn send(&mut self, to: Option<usize>, text: String) {
+        self.sent.push(Message { at: self.now, to, text });
     }
 }
 

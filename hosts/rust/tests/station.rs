@@ -84,9 +84,10 @@ fn an_alarm_that_was_missed_costs_the_next_player_no_time() -> Result<()> {
 
 #[test]
 fn a_schedule_that_arrives_after_a_missed_alarm_does_not_stop_the_game() -> Result<()> {
-    let mut station = blizzard()?;
-    station.set_schedule(ANN, &schedules()[ANN], at(1, 15, 0))?;
-    station.sleep_until(at(1, 16, 0))?;
+    let schedules = vec![(ANN, schedules()[ANN].clone(), at(1, 15, 0))];
+    let mut station =
+        after_a_power_cut(at(1, 14, 30), Backlog { schedules, ..Backlog::default() })?;
+    station.sleep_until(at(3, 13, 0))?;
     assert_eq!(station.referee.passed()?, [BOB]);
     Ok(())
 }
@@ -115,6 +116,7 @@ fn a_shift_that_was_held_up_by_an_outage_counts_from_when_it_was_sent() -> Resul
 #[test]
 fn a_schedule_that_was_held_up_does_not_replace_a_newer_one() -> Result<()> {
     let mut station = blizzard()?;
+    station.sleep_until(at(1, 10, 0))?;
     station.set_schedule(BOB, &Schedule::with_defaults(daily(18, 20, 7)), at(1, 10, 0))?;
     let error = station.set_schedule(BOB, &schedules()[BOB], at(1, 9, 0)).unwrap_err();
     assert_eq!(error.to_string(), "that time is before the game's latest change");
