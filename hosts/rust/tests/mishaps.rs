@@ -2,9 +2,12 @@
 use std::time::{Duration, SystemTime};
 
 use station::{at, card, daily, day_and_time, name_of, Backlog, Result, Station, ANN, BOB, CY};
-use stet_referee::{Instruction, Period, Schedule, Target};
+use stet_referee::{stet, Instruction, Period, Referee, Schedule, Target};
 
 const ALLOWANCE: Duration = Duration::from_secs(30 * 60);
+
+/// `blizzard()`, as saved by a build from before outages were reported. Never update it.
+const EARLIER_SAVE: &[u8] = include_bytes!("blizzard.save");
 
 fn days() -> Schedule {
     Schedule::with_defaults(daily(8, 20, 30))
@@ -200,4 +203,27 @@ fn a_wrong_date_on_a_waiting_schedule_does_not_shut_out_the_others() -> Result<(
         ]
     );
     Ok(())
+}
+
+#[test]
+fn a_save_from_an_earlier_build_is_restored() -> Result<()> {
+    let referee = Referee::restore(EARLIER_SAVE)?;
+    assert_eq!(referee.status()?, blizzard()?.referee.status()?);
+    assert_eq!(referee.question()?.unwrap().deadline, Some(at(0, 9, 30)));
+    Ok(())
+}
+
+#[test]
+fn a_save_from_before_checksums_is_refused_damaged_or_not() {
+    let is_refused = |saved: &[u8]| matches!(Referee::restore(saved), Err(stet::Error::Failed(_)));
+
+    // Those had the same contents, without the eight bytes of the mark and the checksum.
+    let unchecked = &EARLIER_SAVE[8..];
+    let restored = (0..unchecked.len() * 8).filter(|bit| {
+        let mut damaged = unchecked.to_vec();
+        damaged[bit / 8] ^= 1 << (bit % 8);
+        !is_refused(&damaged)
+    });
+    assert_eq!(restored.count(), 0);
+    assert!(is_refused(unchecked));
 }
