@@ -156,11 +156,11 @@ pub fn a_restart_loses_nothing(referee: Referee) -> Bool {
   Referee.restore(referee.save()) == referee
 }
 
-// A save is refused if any one of its bytes has changed, in any way.
-pub fn a_damaged_save_is_refused(referee: Referee, at: Size, byte: u8) -> Bool {
+// Whatever can be restored, and whoever wrote it, is refused if any one of its bytes has changed.
+pub fn a_damaged_save_is_refused(take saved: List<u8>, at: Size, byte: u8) -> Bool {
   claim result
 
-  var saved = referee.save()
+  _ = Referee.restore(saved) catch _ { return true }
   if at >= saved.size or saved[at] == byte { return true }
 
   proof checksum.damage_shows(saved, at, byte)
