@@ -17,9 +17,6 @@
 6. **Should `play` be able to tell a repeat from a new card?** It names no turn, so a repeat that
    arrives with a fresh date, once the pile is empty again, is played twice. The alternative is that
    `play` names the empty pile by an id, as `respond` names its turn. Every caller would have to change.
-8. **Is any game still kept in a save from before there were checksums?** Those are restored, and
-   about half of the changes to one byte of a sample came back as a different game. If there's none,
-   they should all be refused.
 
 ## Rules that must always hold
 1. The latest response resolves first.
@@ -30,7 +27,7 @@
    running out of time, or what I hold.
 6. I'm always asked, unless I've passed or my own instruction says to pass.
 7. A report that's refused changes nothing, and a restart loses nothing that was saved.
-8. A damaged save is refused, and doesn't come back as a different game, apart from question 8.
+8. A damaged save is refused, with no exception for old ones.
 9. A game never uses an effect's id or a turn's id twice, so a late or repeated report can't be
    taken for another's, apart from questions 6 and 7.
 10. No card leaves the pile without the table hearing that it resolved or was canceled.
@@ -68,5 +65,4 @@
   a date far ahead has to restore an earlier save.
 - In the small caller, a play, response, schedule or instruction that's dated later than its clock
   takes effect at the clock's time. So of the schedules that waited out an outage, such a one is last.
-- A save from before there were checksums is still restored, though damage to it may go unnoticed.
-  Saving that game again adds one. A build from before then can't read today's saves.
+- A save from before there were checksums is refused, whether or not it's damaged.

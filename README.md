@@ -115,7 +115,7 @@ change is always refused, which is left unsaid below.
   instruction is refused, or why. The library is never told what anybody holds.
 - The player in turn is asked unless they have passed in this turn, or their instruction says to pass.
 - A refused report changes nothing, and restoring a save gives the same game.
-- A save that this version wrote is refused if any one of its bytes has changed.
+- A save without a correct checksum is refused, and so is any save in which one byte has changed.
 - No call loops forever. None panics, unless the game has used up its 2^63 ids for turns or effects.
 
 ## Where the proofs stop
@@ -126,8 +126,7 @@ change is always refused, which is left unsaid below.
 - Nothing hides how many microseconds a secret call takes, or the size of a save. A player who
   changes their hours moves a public deadline, and their reason for that isn't hidden.
 - The checksum is a CRC-32. It misses about one in four billion cases of wider damage, and doesn't
-  stop someone who edits a save on purpose, which could even use up its ids. Saves from before it was
-  added have none.
+  stop someone who edits a save on purpose, which could even use up its ids.
 
 ## What's only tested or checked
 
@@ -136,8 +135,8 @@ tags, cards aimed at effects, every trigger, restarts, a caller who oversleeps a
 These things are only tested:
 
 - Which reason a refusal gives.
-- That a save which is cut short, has grown or is partly wiped is refused, and that saves from
-  earlier versions are restored.
+- That a save which is cut short, has grown or is partly wiped is refused, and that an earlier
+  version's save is restored if it has a checksum.
 - The Rust caller, including that its messages are the same however a player passes, and that a
   held-up report or a missed alarm doesn't cut the next turn short. test/hosts.sh runs its tests. One
   is a game of 100 players, 30 years of rotas and a pile of 1,000 cards, which takes about two seconds.

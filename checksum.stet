@@ -7,10 +7,6 @@ import crc
 // A save is this mark, then the CRC-32 of its contents, and then the contents.
 const mark: [u8] = "card"
 
-// Saves used to be bare contents, which always began like this. It differs from the mark in every
-// byte, so that a little damage can't pass a new save off as an old one and skip its checksum.
-const old_start: [u8] = [0x83, 0x4e, 0x95, 0xaf, 0x9c, 0x1a, 0xc9]
-
 pub fn wrap(contents: [u8]) -> List<u8> {
   claim is_intact(result) and contents_of(result) == contents
 
@@ -22,12 +18,8 @@ pub fn wrap(contents: [u8]) -> List<u8> {
 
 // Returns a save's contents, or none if it's damaged.
 pub fn unwrap(saved: [u8]) -> [u8]? {
-  claim (result is not none) == (is_intact(saved) or is_old(saved))
-  claim if result is some(contents) {
-    contents == if is_old(saved) { saved } else { contents_of(saved) }
-  }
-
-  if saved.starts_with(old_start) { return saved }
+  claim (result is not none) == is_intact(saved)
+  claim if result is some(contents) { contents == contents_of(saved) }
 
   rest = try saved.strip_prefix(mark)
   if try rest.le32(0) == crc.crc32(0, rest[4..]) { rest[4..] } else { none }
@@ -37,16 +29,11 @@ pub spec fn is_intact(saved: [u8]) -> Bool {
   saved.size >= 8 and saved[..4] == mark and saved.le32(4) == crc.crc32_of(0, saved[8..])
 }
 
-pub spec fn is_old(saved: [u8]) -> Bool { saved.size >= 7 and saved[..7] == old_start }
-
 pub spec fn contents_of(saved: [u8]) -> [u8] { saved[min(8, saved.size)..] }
 
 pub proof fn damage_shows(saved: [u8], at: Int, byte: u8) {
   require is_intact(saved), 0 <= at < saved.size, byte != saved[at]
-
-  spec damaged = saved.with_item_at(at, byte)
-
-  claim not is_intact(damaged) and not is_old(damaged)
+  claim not is_intact(saved.with_item_at(at, byte))
 
   if at >= 8 { crc.crc32_shows_change(0, saved[8..], at - 8, byte) }
 }

@@ -324,8 +324,7 @@ export fn Referee.save(self) -> List<u8> {
   checksum.wrap(bytes.encode(self))
 }
 
-// Carries on a game from where it was saved. A damaged save is refused, unless it's from before
-// saves had a checksum.
+// Carries on a game from where it was saved. A save that's damaged or has no checksum is refused.
 export fn Referee.restore(saved: [u8]) -> Referee fails NotASavedGame {
   claim every referee: Referee {
     if checksum.is_intact(saved) and bytes.spells(checksum.contents_of(saved), referee) {
@@ -333,11 +332,7 @@ export fn Referee.restore(saved: [u8]) -> Referee fails NotASavedGame {
     }
   }
 
-  claim every referee: Referee {
-    if checksum.is_old(saved) and bytes.spells(saved, referee) { succeeds and result == referee }
-  }
-
-  claim if succeeds { checksum.is_intact(saved) or checksum.is_old(saved) }
+  claim if succeeds { checksum.is_intact(saved) }
 
   contents = checksum.unwrap(saved) else fail NotASavedGame {}
   bytes.try_decode<Referee>(contents) else fail NotASavedGame {}
