@@ -106,8 +106,13 @@ change is always refused, which is left unsaid below.
 - A game never uses an effect's id twice, and no effect resolves twice. A response or a pass for a
   turn that has ended is refused for the rest of the game.
 - `advance` announces a pass exactly when the player has had their whole allowance within their
-  declared free hours and outside their shifts. The deadline that's shown is that moment. So no pass
-  comes sooner than an allowance after its turn began, or for a player who was never free in it.
+  declared free hours, outside their shifts and the reported outages. The deadline that's shown is
+  that moment. So no pass comes sooner than an allowance after its turn began, or for a player who
+  was never free in it.
+- An outage takes exactly its own period out of everyone's hours, and no later report puts it back.
+  So repeated or overlapping ones give their time back once. The turn in progress keeps its id, its
+  player and whether they're asked, and its time is up at the outage's end exactly if it was at the
+  start.
 - A new schedule doesn't change the past. The turn in progress keeps its id, its player and whether
   they're asked, and its deadline can only move if the schedule is that player's.
 - Passes by hand and instructions make no difference to the calls that everyone may know about, or
@@ -120,7 +125,8 @@ change is always refused, which is left unsaid below.
 
 ## Where the proofs stop
 
-- They take your word for the time, for who sent a report and for what a card cancels.
+- They take your word for the time, for an outage, for who sent a report and for what a card
+  cancels.
 - `play` names no turn, so if it's repeated once the pile is empty again, it's a new card.
 - Restoring an earlier save takes the game back, and the ids given out since then are used again.
 - Nothing hides how many microseconds a secret call takes, or the size of a save. A player who

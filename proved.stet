@@ -150,6 +150,18 @@ pub fn late_messages_are_refused(edit referee: Referee, reports: [Report]) -> Bo
   true
 }
 
+// Once an outage is accepted, no schedule or other report can make its time count against anyone.
+pub fn an_outage_never_counts(edit referee: Referee, outage: Period, later: [Report]) {
+  claim if succeeds { referee.has_written_off(outage) }
+
+  referee.report_outage(outage)
+  for report in later {
+    invariant referee.has_written_off(outage)
+
+    _ = answer(edit referee, report)
+  }
+}
+
 pub fn a_restart_loses_nothing(referee: Referee) -> Bool {
   claim succeeds and result
 

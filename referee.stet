@@ -289,6 +289,13 @@ export fn Referee.report_outage(edit self, outage: Period) fails Refusal {
       and @game.changed_at == outage.until
   }
 
+  // A player's time is up at the end of an outage exactly if it was up at the start.
+  claim if succeeds {
+    every seat in 0..@game.hours.size {
+      @is_out_of_time(seat, outage.until) == (old self).is_out_of_time(seat, outage.from)
+    }
+  }
+
   // Nobody loses their turn or is asked again.
   claim @question()?.id == (old self).question()?.id
   claim if (old self).status() is :waiting(turn) { @is_turn_of(turn.id, turn.seat) }
@@ -355,6 +362,13 @@ spec fn Referee.has_everyone_passed(self) -> Bool {
 }
 
 pub spec fn Referee.is_over(self, turn: TurnId) -> Bool { Int(turn) < @game.turn_number }
+
+// The period has gone by, and nobody's clock ran during it.
+pub spec fn Referee.has_written_off(self, period: Period) -> Bool {
+  period.until <= @game.changed_at and every free in @game.hours {
+    every instant: Int { not (period.has(instant) and free.has(instant)) }
+  }
+}
 
 spec fn Referee.is_turn_of(self, turn: TurnId, seat: Seat) -> Bool {
   Int(turn) == @game.turn_number and @game.seat_in_turn() == seat

@@ -2,7 +2,7 @@
 use std::time::Duration;
 
 use station::{at, card, daily, Result};
-use stet_referee::{Instruction, Referee, Schedule, Status, Target, Trigger};
+use stet_referee::{Instruction, Period, Referee, Schedule, Status, Target, Trigger};
 
 const PLAYERS: usize = 100;
 const DAYS: u64 = 30 * 365;
@@ -26,6 +26,8 @@ fn a_very_tall_pile_resolves_from_the_top() -> Result<()> {
     }
 
     let mut referee = Referee::restore(&referee.save()?)?;
+    referee.report_outage(&Period { from: now, until: at(365, 9, 0) })?;
+    assert_eq!(referee.question()?.unwrap().deadline, Some(at(365, 9, 10)));
     while let Some(top) = played.pop() {
         let mut passes = 0;
         while let Status::Waiting(turn) = referee.status()? {
