@@ -1,22 +1,7 @@
 # Notes
 
 ## Open questions
-1. **Is it all right that passing never speeds the game up?** A pass that came early would show that
-   its player had nothing to think about, and one that came at a fixed time would show that it was
-   automatic. So every pass is announced when the player's whole allowance has run out. The table
-   sets the pace by choosing a short allowance.
-2. **May a player change their hours during their own turn?** They may, since people do get called
-   out to work. But that moves their deadline, so a player who chooses to stall with a good card
-   gives it away. The referee can't tell an honest change from another. The alternative is that
-   a change waits for their next turn, but then their time could run during a shift.
-3. **What should happen when a player has no free hours left?** The game waits, and says for whom.
-   Nobody is skipped, and nobody can leave a game. So a player with a minute left can hold the game
-   up for good by withdrawing their hours. The alternative is a limit in days on any turn.
-4. **Should a standing instruction be able to play a card?** It can only pass, since the referee
-   doesn't know what anybody holds.
-6. **Should `play` be able to tell a repeat from a new card?** It names no turn, so a repeat that
-   arrives with a fresh date, once the pile is empty again, is played twice. The alternative is that
-   `play` names the empty pile by an id, as `respond` names its turn. Every caller would have to change.
+None.
 
 ## Rules that must always hold
 1. The latest response resolves first.
@@ -29,7 +14,8 @@
 7. A report that's refused changes nothing, and a restart loses nothing that was saved.
 8. A damaged save is refused, with no exception for old ones.
 9. A game never uses an effect's id or a turn's id twice, so a late or repeated report can't be
-   taken for another's, apart from questions 6 and 7.
+   taken for another's. README.md gives the two limits: `play` names no turn, and restoring an
+   earlier save gives out ids again.
 10. No card leaves the pile without the table hearing that it resolved or was canceled.
 11. A new schedule leaves the turn in progress as it is, apart from its own player's deadline.
 12. An outage shows nobody how I passed, or whether I was asked.
@@ -44,6 +30,8 @@
 - A turn begins when the one before it is announced to be over, and not at that one's deadline. So a
   caller that wakes late announces one pass, and the next player gets their whole allowance.
 - Each turn has a fresh allowance. Unused time isn't saved up.
+- A player may change their hours in their own turn, which moves their deadline.
+- Nobody is skipped, and nobody can leave a game.
 - A response or a pass names its turn, and is refused in any other.
 - A player with no instruction is always asked. An instruction stands until it's replaced, and a new
   one applies to the turn in progress.
@@ -56,13 +44,12 @@
   has since gone still resolves, and canceling what has gone does nothing.
 - An outage leaves the turn in progress with its id, its player and any pass by hand. Time used
   before it stays used, so a turn that had already run out is still due.
-- An outage may have begun at any time, and may be reported on an empty pile. Repeated or overlapping
-  ones give their time back once.
+- An outage may have begun at any time, and may be reported on an empty pile.
 - When the small caller takes over a game, it tells the sender of a waiting report that's refused,
-  and carries on. It accepts a waiting play unless that's dated before the saved game's latest change.
-  A play or a schedule from during the outage that only turns up afterward is refused.
-- The library refuses a report that's dated before the game's latest change. So a caller that gives it
-  a date far ahead has to restore an earlier save.
+  and carries on. It accepts a waiting play unless that's dated before the saved game's latest
+  change. A play or a schedule from during the outage that only turns up afterward is refused.
+- The library refuses a report that's dated before the game's latest change. So a caller that gives
+  it a date far ahead has to restore an earlier save.
 - In the small caller, a play, response, schedule or instruction that's dated later than its clock
-  takes effect at the clock's time. So of the schedules that waited out an outage, such a one is last.
+  takes effect at the clock's time. Among the schedules that waited out an outage, it comes last.
 - A save from before there were checksums is refused, whether or not it's damaged.

@@ -7,12 +7,14 @@ keeps the clock and sends the messages.
 - **Turns** start at the seat after whoever played the top effect, and end with that player. When
   everyone has passed, the top effect resolves. A response or a resolution starts a new round.
 - **Time.** Each turn lasts for an allowance, such as 30 minutes, which only runs during that
-  player's declared free hours, outside their shifts and outside the outages that you report.
+  player's declared free hours, outside their shifts and outside the outages that you report. There's no
+  limit in days, so the game waits for a player who has no free hours left. The table can get past
+  one who has gone by declaring hours for them.
 - **Standing instructions** are secret. One can pass unless the pile targets the player or their
-  card, holds a certain player's card, or holds a card with a certain tag.
+  card, holds a certain player's card, or holds a card with a certain tag. It can't play a card.
 - **Every pass is announced when the turn's time runs out,** whether it was made by hand, by
   instruction or by silence. So an instruction spares a player the question, and gives nothing away.
-  A response is announced at once.
+  Passing never speeds the game up, but a response is announced at once.
 
 ## Using it
 
@@ -75,10 +77,10 @@ Your program has to keep its side of the secret. Tell the table nothing about th
 and call `advance` from a timer, never because a pass or an instruction has arrived.
 
 The library takes your word for the time, so use your own clock. The next turn begins at the time
-that you give `play`, `respond`, `advance` or `resolve`. If that's when a message was sent or a deadline
-was missed, the turn may be over before its player hears of it. A schedule may keep the time when it
-was sent, but never give any call a date that's later than your clock. It would be accepted, and every
-report with a true date would then be refused.
+that you give `play`, `respond`, `advance` or `resolve`. If that's when a message was sent or a
+deadline was missed, the turn may be over before its player hears of it. A schedule may keep the
+time when it was sent, but never give any call a date that's later than your clock. It would be
+accepted, and every report with a true date would then be refused.
 
 After an outage, report these in order, and announce no deadline until the outage is in.
 `Station::take_over` in hosts/rust does that.
@@ -137,18 +139,20 @@ change is always refused, which is left unsaid below.
 ## What's only tested or checked
 
 Random games of two to nine players are compared with a plain model after every step. They have
-tags, cards aimed at effects, every trigger, restarts, a caller who oversleeps and wrong reports.
-These things are only tested:
+tags, cards aimed at effects, every trigger, restarts, outages, a caller who oversleeps and wrong
+reports. These things are only tested:
 
 - Which reason a refusal gives.
 - That a save which is cut short, has grown or is partly wiped is refused, and that an earlier
   version's save is restored if it has a checksum.
-- The Rust caller, including that its messages are the same however a player passes, and that a
-  held-up report or a missed alarm doesn't cut the next turn short. test/hosts.sh runs its tests. One
-  is a game of 100 players, 30 years of rotas and a pile of 1,000 cards, which takes about two seconds.
+- The Rust caller, including the order in which it takes over a game, that its messages are the same
+  however a player passes, and that a date on a message never moves its clock. Its random games have
+  outages, held-up reports and wrong dates, and check every deadline and pass against a stopwatch.
+  test/hosts.sh runs its tests. One is a game of 100 players, 30 years of rotas and a pile of 1,000
+  cards, which takes about two seconds.
 
 Each call checks its arguments at run time: two or more players, an allowance above zero, and no
 period that ends before it begins. `restore` also checks that a save's parts fit together, such as
 that each seat has an instruction.
 
-NOTES.md has the open questions and the smaller rules.
+NOTES.md has the smaller rules.
