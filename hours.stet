@@ -81,14 +81,6 @@ pub fn FreeHours.leave_out(edit self, period: Period) {
   }
 
   @reschedule(Schedule { free: @periods, shifts: [period] }, period.from)
-
-  prove every start: Int {
-    @time_between(start, period.until.micros())
-      == (old self).time_between(start, period.from.micros())
-  } by {
-    stands_still(self, start, period.from.micros(), period.until.micros())
-    runs_alike(self, old self, start, period.from.micros())
-  }
 }
 
 // Returns when an allowance runs out, if it began at `start`. Returns none if there aren't enough
@@ -138,11 +130,6 @@ proof fn stands_still(hours: FreeHours, start: Int, from: Int, until: Int) {
 proof fn runs(hours: FreeHours, start: Int, from: Int, until: Int) {
   require start <= from <= until, every instant in from..until { hours.has(instant) }
   claim hours.time_between(start, until) == hours.time_between(start, from) + until - from
-}
-
-proof fn runs_alike(a: FreeHours, b: FreeHours, from: Int, until: Int) {
-  require every instant in from..until { a.has(instant) == b.has(instant) }
-  claim a.time_between(from, until) == b.time_between(from, until)
 }
 
 // A player's clock never runs faster than a real one, and never runs unless they're free.

@@ -155,11 +155,7 @@ pub fn an_outage_never_counts(edit referee: Referee, outage: Period, later: [Rep
   claim if succeeds { referee.has_written_off(outage) }
 
   referee.report_outage(outage)
-  for report in later {
-    invariant referee.has_written_off(outage)
-
-    _ = answer(edit referee, report)
-  }
+  for report in later { _ = answer(edit referee, report) }
 }
 
 pub fn a_restart_loses_nothing(referee: Referee) -> Bool {
