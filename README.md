@@ -7,7 +7,7 @@ keeps the clock and sends the messages.
 - **Turns** start at the seat after whoever played the top effect, and end with that player. When
   everyone has passed, the top effect resolves. A response or a resolution starts a new round.
 - **Time.** Each turn lasts for an allowance, such as 30 minutes, which only runs during that
-  player's declared free hours, outside their shifts and outside the outages that you report. There's no
+  player's declared free hours, outside their shifts and the outages that you report. A turn has no
   limit in days, so the game waits for a player who has no free hours left. The table can get past
   one who has gone by declaring hours for them.
 - **Standing instructions** are secret. One can pass unless the pile targets the player or their
