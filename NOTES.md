@@ -6,7 +6,8 @@ None.
 ## Rules that must always hold
 1. The latest response resolves first.
 2. Nothing resolves until every one of us has passed since the pile last changed.
-3. Only the player whose turn it is may respond, and turns go round the table in order.
+3. Only the player whose turn it is may respond. By seat, turns go round the table in order. By
+   hours, a turn never goes to one player when another who has yet to pass would finish it sooner.
 4. My time runs only in my declared free hours, outside reported outages, and I get all of it.
 5. Nobody can tell from what's announced, or when, whether I passed by hand, by instruction or by
    running out of time, or what I hold.
@@ -20,6 +21,10 @@ None.
 11. A new schedule leaves the turn in progress as it is, apart from its own player's deadline.
 12. An outage shows nobody how I passed, or whether I was asked.
 13. A date on a player's message never moves the small caller's clock.
+14. If nobody responds, no hours change and the caller is on time, the round goes exactly as the
+    outlook said.
+15. Neither the order nor the outlook shows anything of my instruction, or whether I've passed by
+    hand.
 
 ## Other rules
 - Any player may play on an empty pile, as far as the referee is concerned. Only the caller knows
@@ -44,12 +49,20 @@ None.
   has since gone still resolves, and canceling what has gone does nothing.
 - An outage leaves the turn in progress with its id, its player and any pass by hand. Time used
   before it stays used, so a turn that had already run out is still due.
+- By hours, a player who responds may get the very next turn, and so answer their own card.
+- By hours, a turn stays with a player who gives up all their free hours during it, so the game
+  waits for them even though others are free.
 - An outage may have begun at any time, and may be reported on an empty pile.
 - When the small caller takes over a game, it tells the sender of a waiting report that's refused,
   and carries on. It accepts a waiting play unless that's dated before the saved game's latest
-  change. A play or a schedule from during the outage that only turns up afterward is refused.
+  change. The same goes for a waiting choice of order. Those are taken oldest first, and before any
+  waiting play. A play, a schedule or a choice of order from during the outage that only turns up
+  afterward is refused.
 - The library refuses a report that's dated before the game's latest change. So a caller that gives
   it a date far ahead has to restore an earlier save.
-- In the small caller, a play, response, schedule or instruction that's dated later than its clock
-  takes effect at the clock's time. Among the schedules that waited out an outage, it comes last.
+- In the small caller, a play, response, schedule, instruction or choice of order that's dated later
+  than its clock takes effect at the clock's time. Among the schedules or the choices that waited
+  out an outage, it comes last.
+- The small caller announces nothing when the table chooses the order that's already in force.
+- The small caller sends the outlook only to the player who asked for it.
 - A save from before there were checksums is refused, whether or not it's damaged.
