@@ -7,6 +7,7 @@ import bytes { Bytes }
 
 import ./hours { Allowance, FreeHours, Period, Schedule }
 import ./ids
+import ./order { Order }
 import ./pile { Effect, EffectId, Pile, Play, Resolution, Seat }
 
 // Names one turn, so that a message which is late or repeated can't be taken for another turn's.
@@ -43,6 +44,7 @@ pub type Refusal =
   | not_your_turn
   | not_ready_to_resolve
   | clock_went_back
+  | order_in_use
 
 Refusal is Shown {
   fn text(self) -> Text {
@@ -54,6 +56,7 @@ Refusal is Shown {
       :not_your_turn => "it's another player's turn"
       :not_ready_to_resolve => "that effect isn't ready to resolve"
       :clock_went_back => "that time is before the game's latest change"
+      :order_in_use => "the pile isn't empty, so the order of turns can't be chosen"
     }
   }
 }
@@ -68,13 +71,26 @@ pub type Game {
   pub readonly turn_number: Int = 0,
   pub readonly turn_began: Moment,
   pub readonly changed_at: Moment,
+  pub readonly order: Order = :by_seat,
+  // By hours, whose turn it is. It can't be worked out again, since hours may change in the turn.
+  pub readonly chosen: Seat? = none,
 }
   claim every effect in @pile.effects { effect.play.seat < @hours.size }
   claim @passed.size <= if @pile.effects.is_empty() { 0 } else { @hours.size }
-  // Passes go round the table, from the seat after whoever played the top effect.
-  claim if @pile.effects.last() is some(top) {
+  // By seat, passes go round the table, from the seat after whoever played the top effect.
+  claim if @order is :by_seat and @pile.effects.last() is some(top) {
     every i, seat in @passed { seat == (top.play.seat + 1 + i) % @hours.size }
   }
+  // By hours, nobody passes twice, and somebody new has the turn until everyone has passed.
+  // allow(slow-guard): there's at most one pass for each player at the table.
+  claim if @order is :by_hours {
+    every i, seat in @passed {
+      seat < @hours.size and every j in 0..i { @passed[j] != seat }
+    }
+  }
+  claim (@chosen is not none)
+    == (@order is :by_hours and not @pile.effects.is_empty() and @passed.size < @hours.size)
+  claim if @chosen is some(seat) { seat < @hours.size and not @passed.has(seat) }
   // A change to the pile wipes out the passes, and nothing but `advance` adds one.
   claim every pub method { identical(@pile, old @pile) or @passed.is_empty() }
   claim every pub method except [advance] { @passed == old @passed or @passed.is_empty() }
@@ -106,6 +122,8 @@ pub fn Game.seat_in_turn(self) -> Seat? {
   claim if @passed.size == @hours.size {
     every seat in 0..@hours.size { @passed.has(seat) }
   }
+
+  if @order is :by_hours { return @chosen }
 
   top = try @pile.effects.last()
   if @passed.size == @hours.size {
@@ -155,6 +173,7 @@ fn Game.add_effect(edit self, play: Play, now: Moment) -> EffectId fails Refusal
 
   id = @pile.add(play)
   @passed.clear()
+  @chosen = @order.choose(@pile, @passed, @hours, @allowance, now)
   @begin_turn(now)
   id
 }
@@ -169,6 +188,7 @@ pub fn Game.advance(edit self, now: Moment) -> Pass? fails Refusal {
   @passed.push(seat)
 
   // The next turn begins now and not at the deadline, since its player can't have been told yet.
+  @chosen = @order.choose(@pile, @passed, @hours, @allowance, now)
   @begin_turn(now)
   pass
 }
@@ -180,6 +200,7 @@ pub fn Game.resolve(edit self, effect: EffectId, cancels: [EffectId], now: Momen
 
   resolution = @pile.resolve_top(cancels)
   @passed.clear()
+  @chosen = @order.choose(@pile, @passed, @hours, @allowance, now)
   @begin_turn(now)
   resolution
 }
@@ -196,6 +217,13 @@ pub fn Game.report_outage(edit self, outage: Period) fails Refusal {
   @check_time(outage.until)
   for edit free in @hours { free.leave_out(outage) }
   @changed_at = outage.until
+}
+
+pub fn Game.set_order(edit self, order: Order, now: Moment) fails Refusal {
+  if not @pile.effects.is_empty() { fail :order_in_use }
+  @check_time(now)
+  @order = order
+  @changed_at = now
 }
 
 fn Game.begin_turn(edit self, now: Moment) {

@@ -5,6 +5,7 @@ import ./hours { Period, Schedule }
 pub const ann = 0
 pub const bob = 1
 pub const cy = 2
+pub const di = 3
 
 pub fn hour(n: Int) -> Moment { Moment.epoch() + n * 1h }
 

@@ -6,6 +6,7 @@ import ./game { Pass, Refusal, TurnId }
 import ./hours { Allowance, Period, Schedule }
 import ./ids
 import ./instructions { Instruction }
+import ./order { Order }
 import ./pile { EffectId, Play, Resolution, Seat }
 import ./referee { Referee }
 
@@ -17,6 +18,7 @@ pub type Report =
   | resolve(EffectId, List<EffectId>, Moment)
   | set_schedule(Seat, Schedule, Moment)
   | report_outage(Period)
+  | set_order(Order, Moment)
   | pass(TurnId, Seat)
   | set_instruction(Seat, Instruction)
 
@@ -31,6 +33,7 @@ pub fn answer(edit referee: Referee, report: Report) -> Answer {
       :resolve(effect, cancels, now) => return :resolved(referee.resolve(effect, cancels, now))
       :set_schedule(seat, schedule, now) => referee.set_schedule(seat, schedule, now)
       :report_outage(outage) => referee.report_outage(outage)
+      :set_order(order, now) => referee.set_order(order, now)
       :pass(turn, seat) => referee.pass(turn, seat)
       :set_instruction(seat, instruction) => referee.set_instruction(seat, instruction)
     }
@@ -52,6 +55,7 @@ pub fn no_look_crashes(referee: Referee) {
   claim never panics
 
   _ = (referee.status(), referee.question(), referee.pile(), referee.passed(), referee.save())
+  _ = referee.order()
 }
 
 pub fn no_start_crashes(schedules: [Schedule], allowance: Allowance, now: Moment, saved: [u8]) {
@@ -87,7 +91,10 @@ pub fn secrets_never_show(edit told: Referee, edit untold: Referee, reports: [Re
 }
 
 fn look_alike(a: Referee, b: Referee) -> Bool {
-  a.status() == b.status() and a.pile() == b.pile() and a.passed() == b.passed()
+  a.status() == b.status()
+    and a.pile() == b.pile()
+    and a.passed() == b.passed()
+    and a.order() == b.order()
 }
 
 // No two cards get the same id, however many piles come and go.

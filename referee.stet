@@ -12,6 +12,7 @@ import ./checksum
 import ./game { Game, Pass, Refusal, Status, Turn, TurnId }
 import ./hours { Allowance, Period, Schedule, counts_real_time }
 import ./instructions { Instruction }
+import ./order { Order }
 import ./pile { Effect, EffectId, Play, Resolution, Seat }
 
 // The referee of one game.
@@ -26,9 +27,15 @@ pub type Referee {
   claim every pub method except [set_instruction] { @instructions == old @instructions }
   claim every pub method except [pass] { @turn_passed_by_hand == old @turn_passed_by_hand }
   // A call that's added to this list also belongs in proved.stet's `Report`.
-  claim every pub method except [play, respond, advance, resolve, set_schedule, report_outage] {
-    identical(@game, old @game)
-  }
+  claim every pub method except [
+    play,
+    respond,
+    advance,
+    resolve,
+    set_schedule,
+    report_outage,
+    set_order,
+  ] { identical(@game, old @game) }
   // A pass by hand can't carry over to a later turn, since each turn has a higher number.
   claim if @turn_passed_by_hand is some(turn) { Int(turn) <= @game.turn_number }
   // A turn keeps its id and its start until the pile changes or its pass is announced.
@@ -51,6 +58,8 @@ pub type Referee {
   claim every pub method except [set_schedule, report_outage] {
     identical(@game.hours, old @game.hours)
   }
+  // An order stands until the table chooses again.
+  claim every pub method except [set_order] { @game.order == old @game.order }
 
 Referee is Bytes
 
@@ -69,6 +78,7 @@ export fn Referee.new(schedules: [Schedule], allowance: Allowance, now: Moment) 
   claim identical(result.game, Game.new(schedules, allowance, now))
   claim every instruction in result.instructions { instruction is :always_ask }
   claim result.turn_passed_by_hand is none
+  claim result.game.order is :by_seat
 
   Referee {
     game: Game.new(schedules, allowance, now),
@@ -83,8 +93,13 @@ export fn Referee.status(self) -> Status {
   claim if result is :ready(effect) { effect == @game.pile.effects.last() }
   claim if result is :waiting(turn) {
     turn.effect == @game.pile.effects.last()
-      and turn.seat == (turn.effect.play.seat + 1 + @game.passed.size) % @game.hours.size
       and @is_turn_of(turn.id, turn.seat)
+      and turn.seat < @game.hours.size
+      and not @game.passed.has(turn.seat)
+  }
+
+  claim if result is :waiting(turn) and @game.order is :by_seat {
+    turn.seat == (turn.effect.play.seat + 1 + @game.passed.size) % @game.hours.size
   }
 
   claim if result is :waiting(turn) {
@@ -127,6 +142,25 @@ export fn Referee.passed(self) -> List<Seat> {
   claim result == @game.passed
 
   @game.passed
+}
+
+// Returns the order of turns that's in force. Everyone may see this.
+export fn Referee.order(self) -> Order {
+  claim result == @game.order
+
+  @game.order
+}
+
+// Reports the table's choice of how turns are given, which it can only make on an empty pile.
+export fn Referee.set_order(edit self, order: Order, now: Moment) fails Refusal {
+  claim succeeds == old (@game.pile.effects.is_empty() and now >= @game.changed_at)
+  claim if succeeds {
+    @game.order == order and @game.changed_at == now and identical(@game.pile, old @game.pile)
+  } else {
+    identical(self, old self)
+  }
+
+  @game.set_order(order, now)
 }
 
 // Reports a card that's played on an empty pile. Whose go it is, is up to the caller.

@@ -7,6 +7,7 @@ import ../game { Pass, Refusal, Status, Turn, TurnId }
 import ../helpers { between, hour }
 import ../hours { Period, Schedule }
 import ../instructions { Instruction, Trigger }
+import ../order { Order }
 import ../pile { Effect, EffectId, Play, Resolution, Target }
 import ../proved { Report, answer }
 import ../referee { Referee }
@@ -22,12 +23,13 @@ data Player {
 data Model {
   players: List<Player>,
   allowance: Int,
+  order: Order = :by_seat,
   now: Int = 0,
   changed_at: Int = 0,
   pile: List<Effect> = [],
   cards_played: Int = 0,
   passed: List<Size> = [],
-  // Who has still to pass, starting with the player whose turn it is.
+  // Who has still to pass. The player whose turn it is comes first, and the rest are in seat order.
   queue: List<Size> = [],
   turn: Int = 0,
   // The hours that have counted against this turn, in order.
@@ -50,14 +52,32 @@ fn Player.schedule(self) -> Schedule {
 fn Model.begin_turn(edit self) {
   (@turn, @stopwatch, @has_passed_by_hand) = (@turn + 1, [], false)
   @changed_at = @now
+  if @order is :by_hours and @winner_of_race() is some(at) { @queue.insert(0, @queue.remove(at)) }
+}
+
+// Starts a stopwatch for everyone in the queue, and returns the place of the first to run out.
+fn Model.winner_of_race(self) -> Int? {
+  var used = List.filled(@queue.size, 0), now = @now
+  while @queue.any(seat => @players[seat].free.any(span => now < span.until)) {
+    for at, seat in @queue {
+      if @players[seat].is_free(now) { used[at] += 1 }
+      if used[at] == @allowance { return at }
+    }
+
+    now += 1
+  }
+
+  none
 }
 
 fn Model.ask_everyone_again(edit self) {
-  @begin_turn()
   (@queue, @passed) = ([], [])
-  top = @pile.last() else return
-  for seat in top.play.seat + 1..@players.size { @queue.push(seat) }
-  for seat in 0..=top.play.seat { @queue.push(seat) }
+  if @pile.last() is some(top) {
+    for seat in top.play.seat + 1..@players.size { @queue.push(seat) }
+    for seat in 0..=top.play.seat { @queue.push(seat) }
+  }
+
+  @begin_turn()
 }
 
 // Lets an hour go by, whether or not the caller is awake.
@@ -205,6 +225,14 @@ fn report_an_outage(edit rng: random.Rng, edit referee: Referee, edit model: Mod
   model.changed_at = until
 }
 
+fn choose_an_order(edit rng: random.Rng, edit referee: Referee, edit model: Model) {
+  if not model.pile.is_empty() { return }
+
+  model.order = Order.all[rng.below(2)]
+  referee.set_order(model.order, hour(model.now))
+  model.changed_at = model.now
+}
+
 // Returns reports that each have one thing wrong with them, and why each should be refused.
 fn mistakes(edit rng: random.Rng, model: Model) -> List<(Report, Refusal)> {
   (now, too_early) = (hour(model.now), hour(model.changed_at) - 1us)
@@ -242,7 +270,14 @@ fn mistakes(edit rng: random.Rng, model: Model) -> List<(Report, Refusal)> {
     found.push((:resolve(effect, [], now), :not_ready_to_resolve))
   }
 
-  if not model.pile.is_empty() { found.push((:play(play, now), :pile_in_use)) }
+  order = Order.all[rng.below(2)]
+  if model.pile.is_empty() {
+    found.push((:set_order(order, too_early), :clock_went_back))
+  } else {
+    found.push((:play(play, now), :pile_in_use))
+    found.push((:set_order(order, now), :order_in_use))
+  }
+
   if model.queue.is_empty() {
     found.push((:respond(turn, play, now), :turn_is_over))
     found.push((:pass(turn, seat), :turn_is_over))
@@ -276,7 +311,7 @@ fn make_mistakes(edit rng: random.Rng, edit referee: Referee, model: Model) {
 
 fn take_a_step(edit rng: random.Rng, edit referee: Referee, edit model: Model) {
   seat = rng.below(model.players.size)
-  match rng.below(23) {
+  match rng.below(25) {
     // Cards come in flurries, so that piles grow tall and still have time to empty.
     0 => if model.pile.size < 3 or rng.below(8) == 0 {
       for _ in 0..=rng.below(4) { play_a_card(edit rng, edit referee, edit model) }
@@ -303,6 +338,7 @@ fn take_a_step(edit rng: random.Rng, edit referee: Referee, edit model: Model) {
     }
     16 => make_mistakes(edit rng, edit referee, model)
     17 | 18 => report_an_outage(edit rng, edit referee, edit model)
+    19 | 20 => choose_an_order(edit rng, edit referee, edit model)
     else => {
       model.tick()
       expect referee.advance(hour(model.now)) == model.announce()
@@ -324,10 +360,11 @@ test "the referee agrees with a plain model" (seed: u64, players: Players, allow
   }
 
   var referee = Referee.new(model.players.map(player => player.schedule()), allowance * 1h, hour(0))
-  for _ in 0..800 {
+  choose_an_order(edit rng, edit referee, edit model)
+  for _ in 0..870 {
     take_a_step(edit rng, edit referee, edit model)
     expect referee.pile() == model.pile and referee.passed() == model.passed
-    expect referee.status() == model.status()
+    expect referee.status() == model.status() and referee.order() == model.order
     expect referee.question() == model.question()
   }
 }
