@@ -7,7 +7,7 @@ import bytes { Bytes }
 
 import ./hours { Allowance, FreeHours, Period, Schedule }
 import ./ids
-import ./order { Order }
+import ./order { Order, soonest, yet_to_pass }
 import ./pile { Effect, EffectId, Pile, Play, Resolution, Seat }
 
 // Names one turn, so that a message which is late or repeated can't be taken for another turn's.
@@ -22,6 +22,9 @@ pub data Turn {
   // When the player's time runs out. There's none if they haven't declared enough free hours.
   deadline: Moment?,
 }
+
+// A turn in the outlook. It has no deadline if its time, or an earlier turn's, can't be known.
+pub data ExpectedTurn { seat: Seat, deadline: Moment? }
 
 // What the game is waiting for.
 pub type Status =
@@ -142,6 +145,27 @@ pub fn Game.status(self) -> Status {
   top = @pile.effects.last() else return :idle
   seat = @seat_in_turn() else return :ready(top)
   :waiting(Turn { id: TurnId(@turn_number), seat, effect: top, deadline: @deadline(seat) })
+}
+
+// Lists the turn in progress and the rest of the round, as it will go if nothing is reported.
+pub fn Game.outlook(self) -> List<ExpectedTurn> {
+  :waiting(turn) = @status() else return []
+
+  var turns: List<ExpectedTurn> = [ExpectedTurn { seat: turn.seat, deadline: turn.deadline }]
+  var waiting = yet_to_pass(@hours.size, turn.effect.play.seat, @passed + [turn.seat])
+  while not waiting.is_empty() {
+    if turns.last()?.deadline is some(due) {
+      // A pass that's overdue can't be announced before the game's latest change.
+      start = max(due, @changed_at)
+      next = if @order is :by_hours { soonest(waiting, @hours, @allowance, start) } else { 0 }
+      seat = waiting.remove(next)
+      turns.push(ExpectedTurn { seat, deadline: @hours[seat].deadline(start, @allowance) })
+    } else {
+      turns.push(ExpectedTurn { seat: waiting.remove(0), deadline: none })
+    }
+  }
+
+  turns
 }
 
 fn Game.deadline(self, seat: Seat) -> Moment? {

@@ -55,7 +55,7 @@ pub fn no_look_crashes(referee: Referee) {
   claim never panics
 
   _ = (referee.status(), referee.question(), referee.pile(), referee.passed(), referee.save())
-  _ = referee.order()
+  _ = (referee.order(), referee.outlook())
 }
 
 pub fn no_start_crashes(schedules: [Schedule], allowance: Allowance, now: Moment, saved: [u8]) {
@@ -95,6 +95,7 @@ fn look_alike(a: Referee, b: Referee) -> Bool {
     and a.pile() == b.pile()
     and a.passed() == b.passed()
     and a.order() == b.order()
+    and a.outlook() == b.outlook()
 }
 
 // No two cards get the same id, however many piles come and go.

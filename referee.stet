@@ -9,7 +9,7 @@ must terminate
 import bytes { Bytes }
 
 import ./checksum
-import ./game { Game, Pass, Refusal, Status, Turn, TurnId }
+import ./game { ExpectedTurn, Game, Pass, Refusal, Status, Turn, TurnId }
 import ./hours { Allowance, Period, Schedule, counts_real_time }
 import ./instructions { Instruction }
 import ./order { Order }
@@ -143,6 +143,10 @@ export fn Referee.passed(self) -> List<Seat> {
 
   @game.passed
 }
+
+// Lists the turn in progress and each one still to come in this round, as they will go if nobody
+// responds and no hours change. It's empty if it's nobody's turn. Everyone may see this.
+export fn Referee.outlook(self) -> List<ExpectedTurn> { @game.outlook() }
 
 // Returns the order of turns that's in force. Everyone may see this.
 export fn Referee.order(self) -> Order {

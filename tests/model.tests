@@ -3,7 +3,7 @@
 
 import random
 
-import ../game { Pass, Refusal, Status, Turn, TurnId }
+import ../game { ExpectedTurn, Pass, Refusal, Status, Turn, TurnId }
 import ../helpers { between, hour }
 import ../hours { Period, Schedule }
 import ../instructions { Instruction, Trigger }
@@ -111,6 +111,20 @@ fn Model.status(self) -> Status {
   effect = @pile.last() else return :idle
   seat = @queue.first() else return :ready(effect)
   :waiting(Turn { id: TurnId(@turn), seat, effect, deadline: @deadline().map(n => hour(n)) })
+}
+
+// Plays out the round on a copy, with a caller who announces each pass as soon as it can.
+fn Model.outlook(self) -> List<ExpectedTurn> {
+  var future = copy self, turns = List<ExpectedTurn>()
+  while future.queue.first() is some(seat) {
+    deadline = future.deadline() else break
+    turns.push(ExpectedTurn { seat, deadline: hour(deadline) })
+    future.now = max(deadline, future.changed_at)
+    _ = future.queue.remove(0)
+    future.begin_turn()
+  }
+
+  turns + future.queue.map(seat => ExpectedTurn { seat, deadline: none })
 }
 
 // Lists every trigger that the pile sets off for this seat.
@@ -366,5 +380,6 @@ test "the referee agrees with a plain model" (seed: u64, players: Players, allow
     expect referee.pile() == model.pile and referee.passed() == model.passed
     expect referee.status() == model.status() and referee.order() == model.order
     expect referee.question() == model.question()
+    expect referee.outlook() == model.outlook()
   }
 }

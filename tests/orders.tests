@@ -33,16 +33,21 @@ fn turn_of(referee: Referee) -> Turn {
   turn
 }
 
-// Lets the round run on time, and expects each of these players to have a turn with that deadline.
+fn outlook_of(referee: Referee) -> List<(Seat, Moment?)> {
+  referee.outlook().map(turn => (turn.seat, turn.deadline))
+}
+
+// Expects these turns and deadlines, both in the outlook and when the round is run on time.
 fn expect_round(edit referee: Referee, turns: [(Seat, Moment)]) {
-  for (seat, deadline) in turns {
+  for i, (seat, deadline) in turns {
+    expect outlook_of(referee) == turns[i..].map(turn => (turn.0, some(turn.1)))
     turn = turn_of(referee)
     expect turn.seat == seat and turn.deadline == deadline
     expect referee.advance(deadline - 1us) is none
     expect referee.advance(deadline) == Pass { turn: turn.id, seat }
   }
 
-  expect referee.status() is :ready(_)
+  expect referee.status() is :ready(_) and referee.outlook().is_empty()
 }
 
 test "turns go by seat until the table chooses, which it can't while the pile is in use" {
@@ -167,6 +172,8 @@ test "new hours count when the next turn is given, and never take away the one i
 test "a caller who oversleeps gives the next turn by the time when it woke" {
   var referee = blizzard_by_hours()
   referee.set_schedule(bob, daily(0), at(0, 11, 50))
+  expect outlook_of(referee)
+    == [(di, at(0, 9, 30)), (cy, at(0, 16, 30)), (bob, at(1, 0, 30)), (ann, at(1, 8, 30))]
   expect referee.advance(at(0, 11, 50))?.seat == di
   expect_round(edit referee, [(cy, at(0, 16, 30)), (bob, at(1, 0, 30)), (ann, at(1, 8, 30))])
 }
@@ -188,8 +195,24 @@ fn rotas_without_bob_and_di() -> List<Schedule> {
 
 test "players with no free hours come last, and aren't skipped" {
   var referee = blizzard(rotas_without_bob_and_di(), :by_hours, at(0, 9, 0))
+  expect outlook_of(referee) == [(ann, at(0, 9, 30)), (cy, at(0, 16, 30)), (bob, none), (di, none)]
   expect referee.advance(at(0, 9, 30))?.seat == ann
   expect referee.advance(at(0, 16, 30))?.seat == cy
   expect turn_of(referee).seat == bob and turn_of(referee).deadline is none
   expect referee.advance(at(40, 0, 0)) is none
+}
+
+test "after a turn with no deadline, the outlook has the rest in seat order with no times" {
+  by_seat = blizzard(rotas_without_bob_and_di(), none, at(0, 9, 0))
+  expect outlook_of(by_seat) == [(bob, none), (cy, none), (di, none), (ann, none)]
+
+  var by_hours = blizzard_by_hours()
+  by_hours.set_schedule(di, Schedule { free: [] }, at(0, 9, 10))
+  expect outlook_of(by_hours) == [(di, none), (bob, none), (cy, none), (ann, none)]
+}
+
+test "the outlook is empty on an empty pile" {
+  var referee = idle_referee()
+  referee.set_order(each(Order.all), at(0, 8, 0))
+  expect referee.outlook().is_empty()
 }
