@@ -91,9 +91,12 @@ pub fn FreeHours.deadline(self, start: Moment, allowance: Allowance) -> Moment? 
       == (@time_between(start.micros(), now) >= allowance.micros())
   }
 
+  // The outlook asks this of every player for every turn, so it mustn't walk through the past.
+  first = @periods.partition_point(period => period.until <= start)
+
   var left: Duration = allowance
   spec var counted_to = start.micros()
-  for index, period in @periods {
+  for index in first..@periods.size {
     invariant start.micros() <= counted_to and left > 0s
     invariant @time_between(start.micros(), counted_to) == allowance.micros() - left.micros()
     invariant every i in 0..index { @periods[i].until.micros() <= counted_to }
@@ -103,8 +106,7 @@ pub fn FreeHours.deadline(self, start: Moment, allowance: Allowance) -> Moment? 
       counted_to <= max(start, @periods[i].from).micros()
     }
 
-    if period.until <= start { continue }
-
+    period = @periods[index]
     from = max(period.from, start)
 
     // The player's clock stands still up to this period, and runs during it.

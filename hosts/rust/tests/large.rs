@@ -1,8 +1,8 @@
 //! A game far larger than any station's: 100 players, 30 years of rotas and a pile of 1,000 cards.
-use std::time::Duration;
+use std::time::{Duration, Instant};
 
 use station::{at, card, daily, Result};
-use stet_referee::{Instruction, Period, Referee, Schedule, Status, Target, Trigger};
+use stet_referee::{Instruction, Order, Period, Referee, Schedule, Status, Target, Trigger};
 
 const PLAYERS: usize = 100;
 const DAYS: u64 = 30 * 365;
@@ -40,5 +40,42 @@ fn a_very_tall_pile_resolves_from_the_top() -> Result<()> {
     }
 
     assert_eq!(referee.status()?, Status::Idle);
+    Ok(())
+}
+
+fn within_a_second<T>(what: &str, call: impl FnOnce() -> T) -> T {
+    let began = Instant::now();
+    let outcome = call();
+    assert!(began.elapsed() < Duration::from_secs(1), "{what} took {:?}", began.elapsed());
+    outcome
+}
+
+/// Six free hours a day, each on its own, and at different times for neighbors.
+fn broken_rota(seat: usize) -> Schedule {
+    let hours = (0..6).map(|nth| 4 * nth + seat as u64 % 4);
+    Schedule::with_defaults(hours.flat_map(|hour| daily(hour, hour + 1, DAYS)).collect())
+}
+
+#[test]
+fn a_turn_and_the_outlook_each_take_under_a_second() -> Result<()> {
+    let schedules: Vec<Schedule> = (0..PLAYERS).map(broken_rota).collect();
+
+    // With an allowance of 500 hours, one round lasts for most of the 30 years.
+    for (day, minutes) in [(0, 30), (DAYS - 10, 30), (0, 500 * 60)] {
+        let mut now = at(day, 0, 0);
+        let mut referee =
+            Referee::new(&schedules, Duration::from_secs(60 * minutes).into(), at(0, 0, 0))?;
+        referee.set_order(Order::ByHours, now)?;
+        let blizzard = card(0, "Blizzard", Target::Player(1));
+        within_a_second("a turn", || referee.play(&blizzard, now))?;
+        let outlook = within_a_second("the outlook", || referee.outlook())?;
+
+        assert_eq!(outlook.len(), PLAYERS);
+        for turn in outlook {
+            now = turn.deadline.unwrap();
+            assert_eq!(referee.advance(now)?.unwrap().seat, turn.seat);
+        }
+        assert!(matches!(referee.status()?, Status::Ready(_)));
+    }
     Ok(())
 }
