@@ -5,7 +5,8 @@ use std::fmt::Display;
 use std::time::{Duration, SystemTime, UNIX_EPOCH};
 
 use stet_referee::{
-    Effect, EffectId, Instruction, Period, Play, Referee, Schedule, Status, Target, Turn, TurnId,
+    Effect, EffectId, ExpectedTurn, Instruction, Order, Period, Play, Referee, Schedule, Status,
+    Target, Turn, TurnId,
 };
 
 pub type Result<T> = std::result::Result<T, Box<dyn Error>>;
@@ -29,6 +30,8 @@ pub struct Backlog {
     pub schedules: Vec<(usize, Schedule, SystemTime)>,
     pub responses: Vec<(TurnId, Play)>,
     pub plays: Vec<(Play, SystemTime)>,
+    /// The table's choices of order, each with the seat that sent it in and its date.
+    pub orders: Vec<(usize, Order, SystemTime)>,
 }
 
 pub struct Station {
@@ -52,10 +55,15 @@ impl Station {
         let now = outage.until;
         let mut station = Station::running(Referee::restore(saved)?, now);
 
-        // Once the outage is the game's latest change, every waiting play would look like a repeat.
+        // Once the outage is the game's latest change, every waiting play would look like a repeat,
+        // and every waiting choice of order would look stale.
         backlog.plays.retain(|(play, dated)| {
-            let outcome = station.check_date_of_play(*dated);
+            let outcome = station.check_date_if_idle(*dated);
             station.tell_if_refused(play.seat, outcome)
+        });
+        backlog.orders.retain(|(seat, _, dated)| {
+            let outcome = station.check_date_if_idle(*dated);
+            station.tell_if_refused(*seat, outcome)
         });
 
         // These go straight to the referee, since no deadline is right until it has had the outage.
@@ -66,6 +74,11 @@ impl Station {
         }
         station.referee.report_outage(&outage)?;
 
+        backlog.orders.sort_by_key(|(_, _, dated)| now.min(*dated));
+        for (seat, order, _) in backlog.orders {
+            let outcome = station.set_order(order, now);
+            station.tell_if_refused(seat, outcome);
+        }
         for (turn, play) in backlog.responses {
             let outcome = station.respond(turn, &play, now);
             station.tell_if_refused(play.seat, outcome);
@@ -83,7 +96,7 @@ impl Station {
     }
 
     pub fn play(&mut self, play: &Play, dated: SystemTime) -> Result<EffectId> {
-        self.check_date_of_play(dated)?;
+        self.check_date_if_idle(dated)?;
         let id = self.referee.play(play, self.now)?;
         self.send(None, format!("{} plays {}.", name_of(play.seat), play.card));
         self.carry_on()?;
@@ -108,6 +121,32 @@ impl Station {
     ) -> Result<()> {
         self.referee.set_schedule(seat, schedule, self.now.min(dated))?;
         self.carry_on()
+    }
+
+    /// A choice of order keeps a past date too, for the same reasons.
+    pub fn set_order(&mut self, order: Order, dated: SystemTime) -> Result<()> {
+        let before = self.referee.order()?;
+        self.referee.set_order(order, self.now.min(dated))?;
+        if order != before {
+            let how = match order {
+                Order::BySeat => "by seat",
+                Order::ByHours => "by hours",
+            };
+            self.send(None, format!("Turns now go {how}."));
+        }
+        Ok(())
+    }
+
+    /// Answers a player who asks how the round will go. The table doesn't hear that they asked.
+    pub fn send_outlook(&mut self, seat: usize) -> Result<()> {
+        let describe = |turn: &ExpectedTurn| match turn.deadline {
+            Some(deadline) => format!("{} until {}", name_of(turn.seat), day_and_time(deadline)),
+            None => format!("{} with no deadline yet", name_of(turn.seat)),
+        };
+        let turns: Vec<String> = self.referee.outlook()?.iter().map(describe).collect();
+        let list = if turns.is_empty() { "no turns to come".into() } else { turns.join(", ") };
+        self.send(Some(seat), format!("Outlook: {list}."));
+        Ok(())
     }
 
     /// This is secret, so it tells the table nothing and doesn't call `wake`.
@@ -156,8 +195,8 @@ impl Station {
         Ok(())
     }
 
-    /// A play names no turn, and nothing but its date would show that it's a repeat.
-    fn check_date_of_play(&mut self, dated: SystemTime) -> Result<()> {
+    /// A play or a choice of order names no turn, and only its date would show that it's a repeat.
+    fn check_date_if_idle(&mut self, dated: SystemTime) -> Result<()> {
         if self.referee.status()? == Status::Idle {
             // No pass can be due, so this only refuses a date from before the game's latest change.
             self.referee.advance(self.now.min(dated))?;

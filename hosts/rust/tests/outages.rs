@@ -2,7 +2,7 @@
 use std::time::{Duration, SystemTime, UNIX_EPOCH};
 
 use station::{at, card, daily, day_and_time, name_of, Backlog, Message, Result, Station};
-use stet_referee::{Instruction, Period, Schedule, Target};
+use stet_referee::{Instruction, Order, Period, Schedule, Target};
 
 const MINUTE: Duration = Duration::from_secs(60);
 const ALLOWANCE: Duration = Duration::from_secs(30 * 60);
@@ -93,10 +93,15 @@ impl Stopwatch {
 
 #[test]
 fn nobody_loses_time_to_an_outage_a_late_report_or_a_wrong_date() -> Result<()> {
-    (0..200).try_for_each(play_a_game)
+    (0..200).try_for_each(|seed| play_a_game(seed, Order::BySeat))
 }
 
-fn play_a_game(seed: u64) -> Result<()> {
+#[test]
+fn nobody_loses_time_when_turns_go_by_hours() -> Result<()> {
+    (0..200).try_for_each(|seed| play_a_game(seed, Order::ByHours))
+}
+
+fn play_a_game(seed: u64, order: Order) -> Result<()> {
     let mut dice = Dice(seed);
     let players = 2 + seed % 8;
     let hours: Vec<Hours> = (0..players).map(|_| dice.hours()).collect();
@@ -104,6 +109,7 @@ fn play_a_game(seed: u64) -> Result<()> {
     let mut now = at(3, 0, 0);
     let mut watch = Stopwatch { hours, seat: None, used: Duration::ZERO, now };
     let mut station = Station::new(&schedules, ALLOWANCE, now)?;
+    station.set_order(order, at(365, 0, 0))?;
 
     for _ in 0..100 {
         let (began, before) = (now, station.turn()?);
