@@ -7,7 +7,7 @@ import bytes { Bytes }
 
 import ./hours { Allowance, FreeHours, Period, Schedule }
 import ./ids
-import ./order { Order, soonest, yet_to_pass }
+import ./order { Order, count_passes, sits_before, soonest, yet_to_pass }
 import ./pile { Effect, EffectId, Pile, Play, Resolution, Seat }
 
 // Names one turn, so that a message which is late or repeated can't be taken for another turn's.
@@ -126,7 +126,10 @@ pub fn Game.seat_in_turn(self) -> Seat? {
     every seat in 0..@hours.size { @passed.has(seat) }
   }
 
-  if @order is :by_hours { return @chosen }
+  if @order is :by_hours {
+    proof count_passes(@passed, @hours.size)
+    return @chosen
+  }
 
   top = try @pile.effects.last()
   if @passed.size == @hours.size {
