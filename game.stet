@@ -207,6 +207,8 @@ fn Game.add_effect(edit self, play: Play, now: Moment) -> EffectId fails Refusal
 
 // Ends the turn with a pass if its time has run out.
 pub fn Game.advance(edit self, now: Moment) -> Pass? fails Refusal {
+  claim @turn_number == old @turn_number or @has_turn_in_order()
+
   @check_time(now)
   seat = try @seat_in_turn()
   if now < try @deadline(seat) { return none }
@@ -217,6 +219,7 @@ pub fn Game.advance(edit self, now: Moment) -> Pass? fails Refusal {
   // The next turn begins now and not at the deadline, since its player can't have been told yet.
   @chosen = @order.choose(@pile, @passed, @hours, @allowance, now)
   @begin_turn(now)
+  proof if @order is :by_seat { goes_round_the_table(self) }
   pass
 }
 
@@ -272,4 +275,35 @@ pub fn Game.check_turn(self, turn: TurnId, seat: Seat) fails Refusal {
 
 fn Game.check_time(self, now: Moment) fails Refusal {
   if now < @changed_at { fail :clock_went_back }
+}
+
+// The terms that the claims use.
+
+// With the hours as they are now, the turn would go to the player who has it.
+pub spec fn Game.has_turn_in_order(self) -> Bool {
+  seat = @seat_in_turn() else return true
+  every other in 0..@hours.size {
+    other == seat or @passed.has(other) or @puts_first(seat, other, @turn_began)
+  }
+}
+
+spec fn Game.puts_first(self, seat: Int, other: Int, start: Moment) -> Bool {
+  @order.puts_first(seat, other, @leader(), @hours, @allowance, start)
+}
+
+spec fn Game.leader(self) -> Int { @pile.effects.last()?.play.seat else 0 }
+
+proof fn goes_round_the_table(game: Game) {
+  require game.order is :by_seat
+  claim game.has_turn_in_order()
+
+  (leader, seats) = (game.leader(), game.hours.size)
+  if game.seat_in_turn() is some(seat) {
+    prove every other in 0..seats {
+      other == seat or game.passed.has(other) or sits_before(seat, other, leader)
+    } by {
+      place = other - leader - 1 + if other > leader { 0 } else { seats }
+      if place < game.passed.size { prove game.passed[place] == other }
+    }
+  }
 }

@@ -58,6 +58,23 @@ pub type Referee {
   claim every pub method except [set_schedule, report_outage] {
     identical(@game.hours, old @game.hours)
   }
+  // Each turn is given as it begins, to the player whom the order puts before all who have yet to
+  // pass.
+  claim every pub method {
+    @game.turn_number == old @game.turn_number or @game.has_turn_in_order()
+  }
+  // By hours, the table never waits for one player's turn when another's would have ended sooner.
+  claim every pub method {
+    if @game.turn_number != old @game.turn_number
+        and @game.order is :by_hours
+        and @game.seat_in_turn() is some(seat) {
+      every other in 0..@game.hours.size {
+        every now: Moment {
+          @game.passed.has(other) or not @is_out_of_time(other, now) or @is_out_of_time(seat, now)
+        }
+      }
+    }
+  }
   // An order stands until the table chooses again.
   claim every pub method except [set_order] { @game.order == old @game.order }
 
