@@ -166,6 +166,28 @@ pub fn an_outage_never_counts(edit referee: Referee, outage: Period, later: [Rep
   for report in later { _ = answer(edit referee, report) }
 }
 
+// If only the clock is reported, and each pass as soon as it can be, every turn is the one that the
+// outlook listed. The round then ends, or else waits at the first turn that had no deadline.
+pub fn a_round_goes_as_the_outlook_said(edit referee: Referee, latest_change: Moment) -> Bool {
+  proved require latest_change == referee.last_changed()
+
+  claim succeeds and result
+
+  outlook = referee.outlook()
+  var now = latest_change
+  for i, expected in outlook {
+    invariant referee.expects(outlook[i..]) and now == referee.last_changed()
+
+    :waiting(turn) = referee.status() else return false
+    if turn.seat != expected.seat or turn.deadline != expected.deadline { return false }
+
+    now = max(now, turn.deadline else return true)
+    if referee.advance(now)?.seat != expected.seat { return false }
+  }
+
+  referee.status() is not :waiting(_)
+}
+
 pub fn a_restart_loses_nothing(referee: Referee) -> Bool {
   claim succeeds and result
 

@@ -9,7 +9,7 @@ must terminate
 import bytes { Bytes }
 
 import ./checksum
-import ./game { ExpectedTurn, Game, Pass, Refusal, Status, Turn, TurnId }
+import ./game { ExpectedTurn, Game, Pass, Refusal, Status, Turn, TurnId, outlook_moves_on }
 import ./hours { Allowance, Period, Schedule, counts_real_time }
 import ./instructions { Instruction }
 import ./order { Order }
@@ -163,7 +163,11 @@ export fn Referee.passed(self) -> List<Seat> {
 
 // Lists the turn in progress and each one still to come in this round, as they will go if nobody
 // responds and no hours change. It's empty if it's nobody's turn. Everyone may see this.
-export fn Referee.outlook(self) -> List<ExpectedTurn> { @game.outlook() }
+export fn Referee.outlook(self) -> List<ExpectedTurn> {
+  claim @expects(result)
+
+  @game.outlook()
+}
 
 // Returns the order of turns that's in force. Everyone may see this.
 export fn Referee.order(self) -> Order {
@@ -245,6 +249,23 @@ export fn Referee.advance(edit self, now: Moment) -> Pass? fails Refusal {
       and any instant in (old @game.turn_began).micros()..now.micros() {
         @game.hours[pass.seat].has(instant)
       }
+  }
+
+  // A pass that's announced on time leaves the rest of the outlook as it was.
+  claim every turns: List<ExpectedTurn> {
+    if succeeds
+        and (old self).expects(turns)
+        and turns.first()?.deadline is some(due)
+        and now == max(due, old @game.changed_at) {
+      @expects(turns[1..])
+    }
+  } by {
+    if succeeds
+        and (old self).expects(turns)
+        and turns.first()?.deadline is some(due)
+        and now == max(due, old @game.changed_at) {
+      outlook_moves_on(old @game, @game, turns)
+    }
   }
 
   proof if @game.seat_in_turn() is some(seat) {
@@ -415,6 +436,10 @@ pub spec fn Referee.has_on_pile(self, id: EffectId) -> Bool {
 spec fn Referee.has_everyone_passed(self) -> Bool {
   every seat in 0..@game.hours.size { @game.passed.has(seat) }
 }
+
+pub spec fn Referee.expects(self, turns: [ExpectedTurn]) -> Bool { @game.expects(turns) }
+
+pub spec fn Referee.last_changed(self) -> Moment { @game.changed_at }
 
 pub spec fn Referee.is_over(self, turn: TurnId) -> Bool { Int(turn) < @game.turn_number }
 
