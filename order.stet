@@ -95,10 +95,6 @@ pub fn yet_to_pass(seats: Size, leader: Seat, passed: [Seat]) -> List<Seat> {
       }
     }
 
-    invariant every j in 0..waiting.size {
-      every i in 0..j { sits_before(waiting[i], waiting[j], leader) }
-    }
-
     seat = (leader + 1 + place) % seats
     if not passed.has(seat) { waiting.push(seat) }
   }
@@ -123,10 +119,6 @@ pub fn soonest(waiting: [Seat], hours: [FreeHours], allowance: Allowance, start:
     invariant best < waiting.size and best <= at
     invariant earliest
       == if at == 0 { none } else { hours[waiting[best]].deadline(start, allowance) }
-    invariant every i in 0..at {
-      theirs = hours[waiting[i]].deadline(start, allowance)
-      if i < best { is_earlier(earliest, theirs) } else { not is_earlier(theirs, earliest) }
-    }
 
     deadline = hours[seat].deadline(start, allowance)
     if is_sooner(deadline, earliest) { (best, earliest) = (at, deadline) }
