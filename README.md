@@ -4,8 +4,8 @@ A library for slow card games among shift workers. It runs the pile of responses
 asks each player in turn and says which effect resolves next. Your Rust program knows the cards,
 keeps the clock and sends the messages.
 
-- **Turns** start at the seat after whoever played the top effect, and end with that player. When
-  everyone has passed, the top effect resolves. A response or a resolution starts a new round.
+- **Turns** come one at a time, by seat or by hours. When everyone has passed, the top effect
+  resolves. A response or a resolution starts a new round.
 - **Time.** Each turn lasts for an allowance, such as 30 minutes, which only runs during that
   player's declared free hours, outside their shifts and the outages that you report. A turn has no
   limit in days, so the game waits for a player who has no free hours left. The table can get past
@@ -15,6 +15,32 @@ keeps the clock and sends the messages.
 - **Every pass is announced when the turn's time runs out,** whether it was made by hand, by
   instruction or by silence. So an instruction spares a player the question, and gives nothing away.
   Passing never speeds the game up, but a response is announced at once.
+
+## The order of turns
+
+A game starts in seat order. The table may choose an order whenever the pile is empty, and it stands
+until they choose again.
+
+- **By seat,** turns start at the seat after whoever played the top effect, and end with that
+  player.
+- **By hours,** each turn goes to the player whose deadline would be earliest, of those who haven't
+  passed since the pile last changed. That may be whoever played the top effect. Ties go in seat
+  order, and players who would have no deadline come last, also in seat order. Nobody is skipped.
+
+The player is chosen when the turn begins, and keeps it whatever schedule or outage is reported.
+Those count when the next turn is given. **So by hours, a player can move their place in the round
+by changing their hours,** for instance to hear everyone else's answer first.
+
+## The outlook
+
+In either order, anyone may ask how the round will go if nobody responds and no hours change. The
+outlook lists the turn in progress and each one still to come, with its player and its deadline. The
+last deadline is when the top effect is due to resolve. It's empty if the pile is empty or the top
+effect is ready.
+
+Each later turn is taken to begin at the deadline before it, or at the game's latest change if
+that's later. From the first turn that has no deadline, the times can't be known. That turn's player
+is listed, and then the rest in seat order, all with no deadline.
 
 ## Using it
 
@@ -68,7 +94,9 @@ fn main() -> Result<(), Box<dyn std::error::Error>> {
 | `resolve` | The ready effect was carried out, and which others it cancels | Everyone |
 | `set_schedule` | A player's free hours and shifts from now on, as dated periods | Everyone |
 | `report_outage` | A period when your program was down, which counts for nobody | Everyone |
-| `status`, `pile`, `passed` | Where the game stands | Everyone |
+| `set_order` | The table's choice of turns by seat or by hours | Everyone |
+| `status`, `pile`, `passed`, `order` | Where the game stands | Everyone |
+| `outlook` | The turns to come in this round | Everyone |
 | `question` | Whom to ask, if anyone | That player |
 | `pass`, `set_instruction` | A pass by hand, or a standing instruction | That player |
 | `save`, `restore` | The game as bytes, to keep after each report | Nobody |
@@ -78,16 +106,16 @@ and call `advance` from a timer, never because a pass or an instruction has arri
 
 The library takes your word for the time, so use your own clock. The next turn begins at the time
 that you give `play`, `respond`, `advance` or `resolve`. If that's when a message was sent or a
-deadline was missed, the turn may be over before its player hears of it. A schedule may keep the
-time when it was sent, but never give any call a date that's later than your clock. It would be
-accepted, and every report with a true date would then be refused.
+deadline was missed, the turn may be over before its player hears of it. A schedule or a choice of
+order may keep the time when it was sent, but never give any call a date that's later than your
+clock. It would be accepted, and every report with a true date would then be refused.
 
 After an outage, report these in order, and announce no deadline until the outage is in.
 `Station::take_over` in hosts/rust does that.
 
 1. The schedules that are waiting, oldest first and with the times when they were sent.
 2. The outage. It's dated at its end, which becomes the game's latest change.
-3. The responses or the play that are waiting.
+3. The choices of order that are waiting, and then the responses or the play.
 4. `advance`.
 
 The library takes your word for an outage. If you can't tell when your program stopped, give the
@@ -104,7 +132,15 @@ change is always refused, which is left unsaid below.
   passed since the pile last changed.
 - `pile` lists the whole pile in order, and `passed` lists every pass since it last changed.
 - A resolution names exactly the effects that it canceled, so no card leaves the pile unreported.
-- Turns go round in order, and only the player in turn can respond or pass.
+- Only the player in turn can respond or pass, and nobody gets a second turn in one round.
+- By seat, turns go round the table in order. By hours, a turn never goes to one player when another
+  who has yet to pass would have finished it sooner. Ties, and players with no deadline, go in seat
+  order.
+- A game starts in seat order. A choice of order is accepted exactly when the pile is empty, and
+  nothing else changes the order.
+- The outlook lists each player who has yet to pass once, with the order and the deadlines described
+  above. If only the time is reported, and each pass as soon as it can be, the round goes exactly as
+  it said. That's to the round's end, or to the first turn that has no deadline.
 - A game never uses an effect's id twice, and no effect resolves twice. A response or a pass for a
   turn that has ended is refused for the rest of the game.
 - `advance` announces a pass exactly when the player has had their whole allowance within their
@@ -117,9 +153,10 @@ change is always refused, which is left unsaid below.
   start.
 - A new schedule doesn't change the past. The turn in progress keeps its id, its player and whether
   they're asked, and its deadline can only move if the schedule is that player's.
-- Passes by hand and instructions make no difference to the calls that everyone may know about, or
-  to when a pass is announced, over a whole game. Nor do they change whether another pass or
-  instruction is refused, or why. The library is never told what anybody holds.
+- Passes by hand and instructions make no difference to the calls that everyone may know about,
+  including the order and the outlook, or to when a pass is announced, over a whole game. Nor do
+  they change whether another pass or instruction is refused, or why. The library is never told what
+  anybody holds.
 - The player in turn is asked unless they have passed in this turn, or their instruction says to pass.
 - A refused report changes nothing, and restoring a save gives the same game.
 - A save without a correct checksum is refused, and so is any save in which one byte has changed.
@@ -139,12 +176,15 @@ change is always refused, which is left unsaid below.
 ## What's only tested or checked
 
 Random games of two to nine players are compared with a plain model after every step. They have
-tags, cards aimed at effects, every trigger, restarts, outages, a caller who oversleeps and wrong
-reports. These things are only tested:
+both orders, the outlook, tags, cards aimed at effects, every trigger, restarts, outages, a caller
+who oversleeps and wrong reports. These things are only tested:
 
 - Which reason a refusal gives.
 - That a save which is cut short, has grown or is partly wiped is refused, and that an earlier
-  version's save is restored if it has a checksum.
+  version's save is restored if it has a checksum. One from before there was a choice of order is
+  restored in seat order, but the version that wrote it can't read this one's saves.
+- That giving a turn and giving the outlook each take under a second, with 100 players and 30 years
+  of rotas. The outlook takes about a millisecond, and longer if an allowance spans many periods.
 - The Rust caller, including the order in which it takes over a game, that its messages are the same
   however a player passes, and that a date on a message never moves its clock. Its random games have
   outages, held-up reports and wrong dates, and check every deadline and pass against a stopwatch.
