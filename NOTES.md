@@ -1,14 +1,17 @@
 # Notes
 
 ## Open questions
-None.
+- A card can't be taken back "once anybody has passed on" it. Does that include a pass by hand or by
+  instruction that hasn't been announced? It's taken not to, since the refusal would give that pass
+  away, against rule 5.
 
 ## Rules that must always hold
 1. The latest response resolves first.
 2. Nothing resolves until every one of us has passed since the pile last changed.
 3. Only the player whose turn it is may respond. By seat, turns go round the table in order. By
    hours, a turn never goes to one player when another who has yet to pass would finish it sooner.
-4. My time runs only in my declared free hours, outside reported outages, and I get all of it.
+4. My time runs only in my declared free hours, outside reported outages, and I get all of it
+   before my pass is announced.
 5. Nobody can tell from what's announced, or when, whether I passed by hand, by instruction or by
    running out of time, or what I hold.
 6. I'm always asked, unless I've passed or my own instruction says to pass.
@@ -17,14 +20,18 @@ None.
 9. A game never uses an effect's id or a turn's id twice, so a late or repeated report can't be
    taken for another's. README.md gives the two limits: `play` names no turn, and restoring an
    earlier save gives out ids again.
-10. No card leaves the pile without the table hearing that it resolved or was canceled.
+10. No card leaves the pile without the table hearing that it resolved, was canceled or was taken
+    back.
 11. A new schedule leaves the turn in progress as it is, apart from its own player's deadline.
 12. An outage shows nobody how I passed, or whether I was asked.
 13. A date on a player's message never moves the small caller's clock.
-14. If nobody responds, no hours change and the caller is on time, the round goes exactly as the
-    outlook said.
+14. If nobody responds or takes a card back, no hours change and the caller is on time, the round
+    goes exactly as the outlook said.
 15. Neither the order nor the outlook shows anything of my instruction, or whether I've passed by
     hand.
+16. Nobody but me can take back my card.
+17. A card that's been taken back never resolves, and every other card stays on the pile, in its
+    place.
 
 ## Other rules
 - Any player may play on an empty pile, as far as the referee is concerned. Only the caller knows
@@ -32,6 +39,9 @@ None.
 - A player who has passed, by hand or by instruction, may still respond until the pass is announced.
 - A response that comes after the deadline counts if the pass hasn't been announced yet, so that an
   outage doesn't cost a player their answer.
+- Likewise, a card may be taken back after the first turn's deadline, until that pass is announced.
+- A take-back with several faults is refused for the first of these: its date, its seat, an effect
+  that isn't on the pile, another player's card, and being too late.
 - A turn begins when the one before it is announced to be over, and not at that one's deadline. So a
   caller that wakes late announces one pass, and the next player gets their whole allowance.
 - Each turn has a fresh allowance. Unused time isn't saved up.
@@ -58,11 +68,16 @@ None.
   change. The same goes for a waiting choice of order. Those are taken oldest first, and before any
   waiting play. A play, a schedule or a choice of order from during the outage that only turns up
   afterward is refused.
+- Take-backs that waited out an outage are handled in the order that they arrived. Waiting choices
+  of order come before them, and so are refused even if a take-back then empties the pile.
+- A waiting play that repeats a card on the saved pile is refused unless it's dated after the saved
+  game's latest change, so that it can't bring back a card that has just been taken back.
 - The library refuses a report that's dated before the game's latest change. So a caller that gives
   it a date far ahead has to restore an earlier save.
 - In the small caller, a play, response, schedule, instruction or choice of order that's dated later
   than its clock takes effect at the clock's time. Among the schedules or the choices that waited
   out an outage, it comes last.
+- The small caller ignores the date on a take-back.
 - The small caller announces nothing when the table chooses the order that's already in force.
 - The small caller sends the outlook only to the player who asked for it.
 - A save from before there were checksums is refused, whether or not it's damaged.
