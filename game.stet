@@ -48,6 +48,8 @@ pub type Refusal =
   | not_ready_to_resolve
   | clock_went_back
   | order_in_use
+  | not_your_card
+  | too_late_to_take_back
 
 Refusal is Shown {
   fn text(self) -> Text {
@@ -60,6 +62,8 @@ Refusal is Shown {
       :not_ready_to_resolve => "that effect isn't ready to resolve"
       :clock_went_back => "that time is before the game's latest change"
       :order_in_use => "the pile isn't empty, so the order of turns can't be chosen"
+      :not_your_card => "that's another player's card"
+      :too_late_to_take_back => "it's too late to take that card back"
     }
   }
 }
@@ -266,6 +270,22 @@ pub fn Game.resolve(edit self, effect: EffectId, cancels: [EffectId], now: Momen
   @chosen = @order.choose(@pile, @passed, @hours, @allowance, now)
   @begin_turn(now)
   resolution
+}
+
+pub fn Game.take_back(edit self, seat: Seat, effect: EffectId, now: Moment) -> Effect
+    fails Refusal {
+  @check_time(now)
+  @check_seat(seat)
+  card = @pile.effects.first_where(other => other.id == effect) else fail :not_on_pile(effect)
+  if card.play.seat != seat { fail :not_your_card }
+
+  // If any card has been played since this one, it was a response, even if it has gone again.
+  if Int(effect) != @pile.played or not @passed.is_empty() { fail :too_late_to_take_back }
+
+  taken = @pile.remove_top()
+  @chosen = @order.choose(@pile, @passed, @hours, @allowance, now)
+  @begin_turn(now)
+  taken
 }
 
 pub fn Game.set_schedule(edit self, seat: Seat, schedule: Schedule, now: Moment) fails Refusal {

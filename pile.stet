@@ -58,11 +58,22 @@ pub fn Pile.resolve_top(edit self, cancels: [EffectId]) -> Resolution {
   claim result.canceled == below.filter(effect => cancels.has(effect.id))
   claim @played == old @played
 
-  proof ids_rise(@effects)
-  top = @effects.remove(@effects.size - 1)
+  top = @remove_top()
   canceled = @effects.filter(effect => cancels.has(effect.id))
   @effects.retain(effect => not cancels.has(effect.id))
   Resolution { effect: top, canceled }
+}
+
+// Takes off the top effect without resolving it. Its id stays used.
+pub fn Pile.remove_top(edit self) -> Effect {
+  require not @effects.is_empty()
+
+  claim old @effects == @effects + [result]
+  claim every effect in @effects { Int(effect.id) < Int(result.id) }
+  claim @played == old @played
+
+  proof ids_rise(@effects)
+  @effects.remove(@effects.size - 1)
 }
 
 proof fn ids_rise(effects: [Effect]) {

@@ -7,7 +7,7 @@ import ./hours { Allowance, Period, Schedule }
 import ./ids
 import ./instructions { Instruction }
 import ./order { Order }
-import ./pile { EffectId, Play, Resolution, Seat }
+import ./pile { Effect, EffectId, Play, Resolution, Seat }
 import ./referee { Referee }
 
 // Each call that changes a referee.
@@ -16,13 +16,20 @@ pub type Report =
   | respond(TurnId, Play, Moment)
   | advance(Moment)
   | resolve(EffectId, List<EffectId>, Moment)
+  | take_back(Seat, EffectId, Moment)
   | set_schedule(Seat, Schedule, Moment)
   | report_outage(Period)
   | set_order(Order, Moment)
   | pass(TurnId, Seat)
   | set_instruction(Seat, Instruction)
 
-pub type Answer = done | added(EffectId) | passed(Pass?) | resolved(Resolution) | refused(Refusal)
+pub type Answer =
+  | done
+  | added(EffectId)
+  | passed(Pass?)
+  | resolved(Resolution)
+  | taken_back(Effect)
+  | refused(Refusal)
 
 pub fn answer(edit referee: Referee, report: Report) -> Answer {
   {
@@ -31,6 +38,7 @@ pub fn answer(edit referee: Referee, report: Report) -> Answer {
       :respond(turn, play, now) => return :added(referee.respond(turn, play, now))
       :advance(now) => return :passed(referee.advance(now))
       :resolve(effect, cancels, now) => return :resolved(referee.resolve(effect, cancels, now))
+      :take_back(seat, effect, now) => return :taken_back(referee.take_back(seat, effect, now))
       :set_schedule(seat, schedule, now) => referee.set_schedule(seat, schedule, now)
       :report_outage(outage) => referee.report_outage(outage)
       :set_order(order, now) => referee.set_order(order, now)

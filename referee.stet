@@ -32,6 +32,7 @@ pub type Referee {
     respond,
     advance,
     resolve,
+    take_back,
     set_schedule,
     report_outage,
     set_order,
@@ -311,6 +312,26 @@ export fn Referee.resolve(
   @game.resolve(effect, cancels, now)
 }
 
+// Reports that a player takes back their own card, in anyone's turn, and returns it to announce.
+// It's too late once the card has had a response, or a pass on it has been announced.
+export fn Referee.take_back(edit self, seat: Seat, effect: EffectId, now: Moment) -> Effect
+    fails Refusal {
+  claim succeeds
+    == old (@has_card_of(seat, effect) and @is_fresh(effect) and now >= @game.changed_at)
+  claim if succeeds {
+    result.id == effect and result.play.seat == seat and @begins_round(now)
+  }
+
+  // The card is gone, and every other one stays in its place.
+  claim if succeeds {
+    old @game.pile.effects == @game.pile.effects + [result] and not @has_on_pile(effect)
+  }
+
+  claim if fails { identical(self, old self) }
+
+  @game.take_back(seat, effect, now)
+}
+
 // Replaces a player's free hours and shifts from `now` on. If it's their turn, that may move its
 // deadline, but the time that they have used stays used.
 export fn Referee.set_schedule(edit self, seat: Seat, schedule: Schedule, now: Moment)
@@ -431,6 +452,15 @@ pub spec fn Referee.has_given_out(self, id: EffectId) -> Bool { Int(id) <= @game
 
 pub spec fn Referee.has_on_pile(self, id: EffectId) -> Bool {
   any effect in @game.pile.effects { effect.id == id }
+}
+
+pub spec fn Referee.has_card_of(self, seat: Seat, id: EffectId) -> Bool {
+  any effect in @game.pile.effects { effect.id == id and effect.play.seat == seat }
+}
+
+// No card has been played since this one, and no pass has been announced.
+pub spec fn Referee.is_fresh(self, id: EffectId) -> Bool {
+  Int(id) == @game.pile.played and @game.passed.is_empty()
 }
 
 spec fn Referee.has_everyone_passed(self) -> Bool {
