@@ -28,6 +28,8 @@ data Model {
   changed_at: Int = 0,
   pile: List<Effect> = [],
   cards_played: Int = 0,
+  // The cards that anybody has ever passed on or responded to.
+  answered: List<EffectId> = [],
   passed: List<Size> = [],
   // Who has still to pass. The player whose turn it is comes first, and the rest are in seat order.
   queue: List<Size> = [],
@@ -86,11 +88,16 @@ fn Model.tick(edit self) {
   @now += 1
 }
 
+fn Model.note_answer(edit self) {
+  if @pile.last() is some(top) { @answered.push(top.id) }
+}
+
 fn Model.announce(edit self) -> Pass? {
   if @stopwatch.size < @allowance { return none }
 
   pass = Pass { turn: TurnId(@turn), seat: @queue.remove(0) }
   @passed.push(pass.seat)
+  @note_answer()
   @begin_turn()
   pass
 }
@@ -199,6 +206,7 @@ fn play_a_card(edit rng: random.Rng, edit referee: Referee, edit model: Model) {
 
   model.cards_played += 1
   expect is_allowed and id == EffectId(model.cards_played)
+  model.note_answer()
   model.pile.push(Effect { id, play })
   model.ask_everyone_again()
 }
@@ -219,6 +227,19 @@ fn resolve_the_top(edit rng: random.Rng, edit referee: Referee, edit model: Mode
 
   expect referee.resolve(top.id, cancels, hour(model.now)) == expected
   model.ask_everyone_again()
+}
+
+// Each card's player tries to take it back, from the bottom of the pile up.
+fn take_back_a_card(edit referee: Referee, edit model: Model) {
+  for at, effect in copy model.pile {
+    (seat, now) = (effect.play.seat, hour(model.now))
+    if model.answered.has(effect.id) {
+      expect referee.take_back(seat, effect.id, now) fails :too_late_to_take_back
+    } else {
+      expect referee.take_back(seat, effect.id, now) == model.pile.remove(at)
+      model.ask_everyone_again()
+    }
+  }
 }
 
 fn declare_hours(edit rng: random.Rng, edit referee: Referee, edit model: Model, seat: Size) {
@@ -278,6 +299,14 @@ fn mistakes(edit rng: random.Rng, model: Model) -> List<(Report, Refusal)> {
   if model.pile.all(each => each.id != effect) {
     aimed = Play { ..play, targets: play.targets + [:effect(effect)] }
     bad_cards.push((aimed, now, :not_on_pile(effect)))
+    found.push((:take_back(seat, effect, now), :not_on_pile(effect)))
+  }
+
+  for card in model.pile {
+    not_its_player = (card.play.seat + 1 + rng.below(model.players.size - 1)) % model.players.size
+    found.push((:take_back(not_its_player, card.id, now), :not_your_card))
+    found.push((:take_back(stranger, card.id, now), :no_such_seat(stranger)))
+    found.push((:take_back(card.play.seat, card.id, too_early), :clock_went_back))
   }
 
   if model.pile.last()?.id != effect {
@@ -325,7 +354,7 @@ fn make_mistakes(edit rng: random.Rng, edit referee: Referee, model: Model) {
 
 fn take_a_step(edit rng: random.Rng, edit referee: Referee, edit model: Model) {
   seat = rng.below(model.players.size)
-  match rng.below(25) {
+  match rng.below(27) {
     // Cards come in flurries, so that piles grow tall and still have time to empty.
     0 => if model.pile.size < 3 or rng.below(8) == 0 {
       for _ in 0..=rng.below(4) { play_a_card(edit rng, edit referee, edit model) }
@@ -353,6 +382,7 @@ fn take_a_step(edit rng: random.Rng, edit referee: Referee, edit model: Model) {
     16 => make_mistakes(edit rng, edit referee, model)
     17 | 18 => report_an_outage(edit rng, edit referee, edit model)
     19 | 20 => choose_an_order(edit rng, edit referee, edit model)
+    21 | 22 => take_back_a_card(edit referee, edit model)
     else => {
       model.tick()
       expect referee.advance(hour(model.now)) == model.announce()
@@ -375,7 +405,7 @@ test "the referee agrees with a plain model" (seed: u64, players: Players, allow
 
   var referee = Referee.new(model.players.map(player => player.schedule()), allowance * 1h, hour(0))
   choose_an_order(edit rng, edit referee, edit model)
-  for _ in 0..870 {
+  for _ in 0..940 {
     take_a_step(edit rng, edit referee, edit model)
     expect referee.pile() == model.pile and referee.passed() == model.passed
     expect referee.status() == model.status() and referee.order() == model.order
