@@ -112,6 +112,13 @@ impl Station {
         Ok(id)
     }
 
+    /// A take-back may begin a turn too, so it also counts when the station gets to it.
+    pub fn take_back(&mut self, seat: usize, effect: EffectId, _dated: SystemTime) -> Result<()> {
+        let taken = self.referee.take_back(seat, effect, self.now)?;
+        self.send(None, format!("{} takes back {}.", name_of(seat), taken.play.card));
+        self.carry_on()
+    }
+
     /// A schedule begins no turn, so it keeps a past date, and a stale one can't replace a newer.
     pub fn set_schedule(
         &mut self,

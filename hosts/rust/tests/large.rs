@@ -22,7 +22,11 @@ fn a_very_tall_pile_resolves_from_the_top() -> Result<()> {
         let Status::Waiting(turn) = referee.status()? else { panic!("it's nobody's turn") };
         let answer = card(turn.seat, "Tailwind", Target::Effect(turn.effect.id));
         assert_eq!(referee.question()?.is_some(), played.len() == 1 || played.len() >= PLAYERS);
-        played.push(referee.respond(turn.id, &answer, now)?);
+        let mistake = referee.respond(turn.id, &answer, now)?;
+        assert_eq!(referee.take_back(turn.seat, mistake, now)?.play, answer);
+
+        let Status::Waiting(again) = referee.status()? else { panic!("it's nobody's turn") };
+        played.push(referee.respond(again.id, &answer, now)?);
     }
 
     let mut referee = Referee::restore(&referee.save()?)?;
