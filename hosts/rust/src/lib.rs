@@ -29,6 +29,8 @@ pub struct Backlog {
     /// Each has its player's seat and its date.
     pub schedules: Vec<(usize, Schedule, SystemTime)>,
     pub responses: Vec<(TurnId, Play)>,
+    /// Each has its player's seat.
+    pub take_backs: Vec<(usize, EffectId)>,
     pub plays: Vec<(Play, SystemTime)>,
     /// The table's choices of order, each with the seat that sent it in and its date.
     pub orders: Vec<(usize, Order, SystemTime)>,
@@ -83,8 +85,16 @@ impl Station {
             let outcome = station.respond(turn, &play, now);
             station.tell_if_refused(play.seat, outcome);
         }
-        for (play, _) in backlog.plays {
-            let outcome = station.play(&play, now);
+        for &(seat, effect) in &backlog.take_backs {
+            let outcome = station.take_back(seat, effect, now);
+            station.tell_if_refused(seat, outcome);
+        }
+        for (play, dated) in backlog.plays {
+            // A take-back may have emptied a pile that was in use when the dates were checked. A
+            // stale play keeps its date, so that it's refused and can't bring the card back.
+            let is_stale =
+                !backlog.take_backs.is_empty() && predates(saved, &play, now.min(dated))?;
+            let outcome = station.play(&play, if is_stale { dated } else { now });
             station.tell_if_refused(play.seat, outcome);
         }
         station.wake(now)?;
@@ -256,6 +266,14 @@ impl Station {
     fn send(&mut self, to: Option<usize>, text: String) {
         self.sent.push(Message { at: self.now, to, text });
     }
+}
+
+/// Whether a play is from before a saved game's latest change, or is the one that made that change.
+fn predates(saved: &[u8], play: &Play, dated: SystemTime) -> Result<bool> {
+    // This is a spare referee, since `advance` may end the turn as well as check the date.
+    let mut spare = Referee::restore(saved)?;
+    let is_on_pile = spare.pile()?.iter().any(|effect| effect.play == *play);
+    Ok(spare.advance(if is_on_pile { dated - Duration::from_micros(1) } else { dated }).is_err())
 }
 
 /// The one card rule that matters to the pile: a Forecast cancels the effects that it targets.

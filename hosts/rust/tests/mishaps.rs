@@ -127,7 +127,7 @@ fn a_waiting_response_beats_a_pass_that_is_due_and_bad_reports_hold_nothing_up()
         schedules: vec![(ANN, days(), at(0, 8, 0))],
         responses: vec![response.clone(), response],
         plays: vec![(card(ANN, "Aurora", Target::Player(BOB)), at(0, 10, 0))],
-        orders: vec![],
+        ..Backlog::default()
     };
     assert_eq!(
         news(&mut power_cut(&before, at(0, 9, 30), backlog)?),

@@ -52,6 +52,8 @@ struct Stopwatch {
     seat: Option<usize>,
     used: Duration,
     now: SystemTime,
+    /// The table has heard of a card, and of nothing but deadlines since.
+    is_card_fresh: bool,
 }
 
 impl Stopwatch {
@@ -87,6 +89,8 @@ impl Stopwatch {
                 assert_eq!(self.used, ALLOWANCE, "seed {seed}: {message:?}");
             }
             (self.seat, self.used) = (None, Duration::ZERO);
+            self.is_card_fresh =
+                [" plays ", " responds "].iter().any(|it| message.text.contains(it));
         }
     }
 }
@@ -107,11 +111,12 @@ fn play_a_game(seed: u64, order: Order) -> Result<()> {
     let hours: Vec<Hours> = (0..players).map(|_| dice.hours()).collect();
     let schedules: Vec<Schedule> = hours.iter().map(Hours::schedule).collect();
     let mut now = at(3, 0, 0);
-    let mut watch = Stopwatch { hours, seat: None, used: Duration::ZERO, now };
+    let mut watch =
+        Stopwatch { hours, seat: None, used: Duration::ZERO, now, is_card_fresh: false };
     let mut station = Station::new(&schedules, ALLOWANCE, now)?;
     station.set_order(order, at(365, 0, 0))?;
 
-    for _ in 0..100 {
+    for _ in 0..120 {
         let (began, before) = (now, station.turn()?);
         station.sent.clear();
         now = take_a_step(&mut dice, &mut station, &mut watch, now)?;
@@ -157,7 +162,7 @@ fn take_a_step(
     let any_date = [earlier, ahead][dice.below(2) as usize];
     let pile_is_low = station.referee.pile()?.len() < 3;
     let mut backlog = Backlog::default();
-    match (dice.below(12), station.turn()?) {
+    match (dice.below(14), station.turn()?) {
         (0, turn) => {
             if let Some(turn) = turn.filter(|_| pile_is_low && dice.below(2) == 0) {
                 backlog.responses.push((turn.id, card(turn.seat, "Flare", Target::Player(seat))));
@@ -194,6 +199,14 @@ fn take_a_step(
         (8, _) => {
             watch.hours[seat] = dice.hours();
             station.set_schedule(seat, &watch.hours[seat].schedule(), ahead)?;
+        }
+        (9, Some(turn)) if watch.is_card_fresh => {
+            station.take_back(turn.effect.play.seat, turn.effect.id, any_date)?;
+        }
+        (10, Some(turn)) if watch.is_card_fresh => {
+            backlog.take_backs.push((turn.effect.play.seat, turn.effect.id));
+            restart(station, watch, later, backlog)?;
+            return Ok(later);
         }
         _ => {
             station.sleep_until(later)?;

@@ -1,8 +1,8 @@
 //! Taking a card back, at a table of three shifts whose turns go by hours.
 use std::time::Duration;
 
-use station::{at, card, daily, day_and_time, name_of, Result, Station, ANN, CY};
-use stet_referee::{EffectId, Instruction, Order, Play, Schedule, Target};
+use station::{at, card, daily, day_and_time, name_of, Backlog, Result, Station, ANN, BOB, CY};
+use stet_referee::{EffectId, Instruction, Order, Period, Play, Schedule, Target};
 
 const DI: usize = 3;
 
@@ -19,6 +19,12 @@ fn blizzard() -> Result<(Station, EffectId)> {
     let blizzard = station.play(&by(ANN, "Blizzard"), at(0, 9, 0))?;
     station.sent.clear();
     Ok((station, blizzard))
+}
+
+/// The station is down from 09:05 until 11:00 on day 0.
+fn power_cut(station: &Station, backlog: Backlog) -> Result<Station> {
+    let outage = Period { from: at(0, 9, 5), until: at(0, 11, 0) };
+    Station::take_over(&station.referee.save()?, outage, backlog)
 }
 
 /// Returns the messages that were sent since it was last called.
@@ -83,5 +89,82 @@ fn taking_back_a_response_starts_a_round_for_the_card_below() -> Result<()> {
             "day 0 16:20 to Cy: Will you respond to Blizzard?",
         ]
     );
+    Ok(())
+}
+
+fn aurora_in_place_of(blizzard: EffectId) -> Backlog {
+    Backlog {
+        take_backs: vec![(ANN, blizzard)],
+        plays: vec![(by(ANN, "Aurora"), at(0, 9, 7))],
+        ..Backlog::default()
+    }
+}
+
+#[test]
+fn a_waiting_take_back_comes_before_a_waiting_play() -> Result<()> {
+    let (before, blizzard) = blizzard()?;
+    assert_eq!(
+        news(&mut power_cut(&before, aurora_in_place_of(blizzard))?),
+        [
+            "day 0 11:00 to all: Ann takes back Blizzard.",
+            "day 0 11:00 to all: Ann plays Aurora.",
+            "day 0 11:00 to all: Seat 3 has until day 0 11:30.",
+            "day 0 11:00 to Seat 3: Will you respond to Aurora?",
+        ]
+    );
+    Ok(())
+}
+
+#[test]
+fn a_waiting_response_beats_a_waiting_take_back() -> Result<()> {
+    let (before, blizzard) = blizzard()?;
+    let responses = vec![(before.turn()?.unwrap().id, by(DI, "Flare"))];
+    assert_eq!(
+        news(&mut power_cut(&before, Backlog { responses, ..aurora_in_place_of(blizzard) })?),
+        [
+            "day 0 11:00 to all: Seat 3 responds with Flare.",
+            "day 0 11:00 to all: Ann has until day 0 11:30.",
+            "day 0 11:00 to Ann: Will you respond to Flare?",
+            "day 0 11:00 to Ann: Your message was refused: it's too late to take that card back.",
+            "day 0 11:00 to Ann: Your message was refused: \
+                the pile isn't empty, so a card can only be played as a response.",
+        ]
+    );
+    Ok(())
+}
+
+#[test]
+fn a_waiting_take_back_lets_in_no_stale_or_repeated_play() -> Result<()> {
+    let (before, blizzard) = blizzard()?;
+    for stale in [(by(ANN, "Blizzard"), at(0, 9, 0)), (by(ANN, "Flare"), at(0, 8, 59))] {
+        let mut backlog = aurora_in_place_of(blizzard);
+        backlog.plays.insert(0, stale);
+        assert_eq!(
+            news(&mut power_cut(&before, backlog)?)[..3],
+            [
+                "day 0 11:00 to all: Ann takes back Blizzard.",
+                "day 0 11:00 to Ann: Your message was refused: \
+                    that time is before the game's latest change.",
+                "day 0 11:00 to all: Ann plays Aurora.",
+            ]
+        );
+    }
+    Ok(())
+}
+
+#[test]
+fn any_other_waiting_play_may_follow_a_take_back_even_of_the_same_card() -> Result<()> {
+    let (before, blizzard) = blizzard()?;
+    for (play, dated) in [
+        (by(ANN, "Blizzard"), at(0, 9, 7)),
+        (card(ANN, "Blizzard", Target::Player(BOB)), at(0, 9, 0)),
+        (by(BOB, "Flare"), at(0, 10, 0)),
+        (by(BOB, "Flare"), at(365, 10, 0)),
+    ] {
+        let plays = vec![(play.clone(), dated)];
+        let station = power_cut(&before, Backlog { plays, ..aurora_in_place_of(blizzard) })?;
+        assert_eq!(station.turn()?.unwrap().effect.play, play);
+        assert_eq!(station.alarm()?, Some(at(0, 11, 30)));
+    }
     Ok(())
 }
