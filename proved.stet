@@ -146,6 +146,60 @@ pub fn nothing_resolves_twice(
   true
 }
 
+// A card that's been taken back is gone for good. It never resolves, and isn't canceled or taken
+// back again, whatever has happened since.
+pub fn a_card_that_is_taken_back_never_resolves(
+  edit referee: Referee,
+  seat: Seat,
+  effect: EffectId,
+  now: Moment,
+  later: [Report],
+) -> Bool {
+  claim result
+
+  _ = referee.take_back(seat, effect, now) catch _ { return true }
+  for report in later {
+    invariant referee.has_given_out(effect) and not referee.has_on_pile(effect)
+
+    match answer(edit referee, report) {
+      :resolved(resolution) => {
+        if resolution.effect.id == effect { return false }
+        if resolution.canceled.any(other => other.id == effect) { return false }
+      }
+      :taken_back(again) => if again.id == effect { return false }
+      :done | :added(_) | :passed(_) | :refused(_) => {}
+    }
+  }
+
+  true
+}
+
+// The referee keeps no list of the cards that were passed on or responded to, so this keeps one
+// from what the table hears. A card is fresh exactly if it isn't listed, however the pile has
+// changed.
+pub fn a_card_is_fresh_until_it_is_answered(
+  edit referee: Referee,
+  reports: [Report],
+) -> List<EffectId> {
+  proved require referee.pile().is_empty()
+
+  claim referee.is_fresh_except(result)
+
+  var answered = List<EffectId>()
+  for report in reports {
+    invariant every id in answered { referee.has_given_out(id) }
+    invariant referee.is_fresh_except(answered)
+
+    before = referee.status()
+    given = answer(edit referee, report)
+    if before is :waiting(turn) and given is :added(_) | :passed(some(_)) {
+      answered.push(turn.effect.id)
+    }
+  }
+
+  answered
+}
+
 // Once a turn has ended, a response or a pass that names it is refused for the rest of the game.
 pub fn late_messages_are_refused(edit referee: Referee, reports: [Report]) -> Bool {
   claim result
@@ -160,7 +214,9 @@ pub fn late_messages_are_refused(edit referee: Referee, reports: [Report]) -> Bo
       if given is not :refused(_) { return false }
     }
 
-    if before is :waiting(turn) and given is :added(_) | :passed(some(_)) { ended.push(turn.id) }
+    if before is :waiting(turn) and given is :added(_) | :passed(some(_)) | :taken_back(_) {
+      ended.push(turn.id)
+    }
   }
 
   true

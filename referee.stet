@@ -454,13 +454,17 @@ pub spec fn Referee.has_on_pile(self, id: EffectId) -> Bool {
   any effect in @game.pile.effects { effect.id == id }
 }
 
-pub spec fn Referee.has_card_of(self, seat: Seat, id: EffectId) -> Bool {
+spec fn Referee.has_card_of(self, seat: Seat, id: EffectId) -> Bool {
   any effect in @game.pile.effects { effect.id == id and effect.play.seat == seat }
 }
 
 // No card has been played since this one, and no pass has been announced.
-pub spec fn Referee.is_fresh(self, id: EffectId) -> Bool {
+spec fn Referee.is_fresh(self, id: EffectId) -> Bool {
   Int(id) == @game.pile.played and @game.passed.is_empty()
+}
+
+pub spec fn Referee.is_fresh_except(self, answered: [EffectId]) -> Bool {
+  every effect in @game.pile.effects { @is_fresh(effect.id) != answered.has(effect.id) }
 }
 
 spec fn Referee.has_everyone_passed(self) -> Bool {
