@@ -5,7 +5,7 @@ asks each player in turn and says which effect resolves next. Your Rust program 
 keeps the clock and sends the messages.
 
 - **Turns** come one at a time, by seat or by hours. When everyone has passed, the top effect
-  resolves. A response or a resolution starts a new round.
+  resolves. A response, a resolution or a take-back starts a new round.
 - **Time.** Each turn lasts for an allowance, such as 30 minutes, which only runs during that
   player's declared free hours, outside their shifts and the outages that you report. A turn has no
   limit in days, so the game waits for a player who has no free hours left. The table can get past
@@ -31,12 +31,26 @@ The player is chosen when the turn begins, and keeps it whatever schedule or out
 Those count when the next turn is given. **So by hours, a player can move their place in the round
 by changing their hours,** for instance to hear everyone else's answer first.
 
+## Taking a card back
+
+Whoever played a card, as a play or as a response, may take it back, and it needn't be their turn.
+It's too late once anybody has passed on the card or responded to it, and that stays so even if the
+card comes to the top of the pile again. A pass counts from when it's announced, so a take-back
+shows nothing of a pass by hand or an instruction.
+
+The card leaves the pile without resolving, and cancels nothing. `take_back` returns it for you to
+announce, and whether it goes back to the player's hand is up to you. The turn in progress ends with
+no pass. If cards are left, a new round begins at that time, just as after a resolution.
+
+There's no limit on how often a player does this. **So responding and taking it back restarts a
+round,** and those who had passed each get a turn again.
+
 ## The outlook
 
-In either order, anyone may ask how the round will go if nobody responds and no hours change. The
-outlook lists the turn in progress and each one still to come, with its player and its deadline. The
-last deadline is when the top effect is due to resolve. It's empty if the pile is empty or the top
-effect is ready.
+In either order, anyone may ask how the round will go if nobody responds or takes a card back, and
+no hours change. The outlook lists the turn in progress and each one still to come, with its player
+and its deadline. The last deadline is when the top effect is due to resolve. It's empty if the pile
+is empty or the top effect is ready.
 
 Each later turn is taken to begin at the deadline before it, or at the game's latest change if
 that's later. From the first turn that has no deadline, the times can't be known. That turn's player
@@ -90,6 +104,7 @@ fn main() -> Result<(), Box<dyn std::error::Error>> {
 | Call | What it's for | Who may know |
 |-|-|-|
 | `play`, `respond` | A card on an empty pile, or in a player's turn | Everyone |
+| `take_back` | A card that its player didn't mean. It returns the card to announce | Everyone |
 | `advance` | The time. It returns the pass to announce, if one is due | Everyone |
 | `resolve` | The ready effect was carried out, and which others it cancels | Everyone |
 | `set_schedule` | A player's free hours and shifts from now on, as dated periods | Everyone |
@@ -105,17 +120,18 @@ Your program has to keep its side of the secret. Tell the table nothing about th
 and call `advance` from a timer, never because a pass or an instruction has arrived.
 
 The library takes your word for the time, so use your own clock. The next turn begins at the time
-that you give `play`, `respond`, `advance` or `resolve`. If that's when a message was sent or a
-deadline was missed, the turn may be over before its player hears of it. A schedule or a choice of
-order may keep the time when it was sent, but never give any call a date that's later than your
-clock. It would be accepted, and every report with a true date would then be refused.
+that you give `play`, `respond`, `take_back`, `advance` or `resolve`. If that's when a message was
+sent or a deadline was missed, the turn may be over before its player hears of it. A schedule or a
+choice of order may keep the time when it was sent, but never give any call a date that's later than
+your clock. It would be accepted, and every report with a true date would then be refused.
 
 After an outage, report these in order, and announce no deadline until the outage is in.
 `Station::take_over` in hosts/rust does that.
 
 1. The schedules that are waiting, oldest first and with the times when they were sent.
 2. The outage. It's dated at its end, which becomes the game's latest change.
-3. The choices of order that are waiting, and then the responses or the play.
+3. The choices of order that are waiting, then the responses, the take-backs and the plays. A
+   take-back may empty the pile, so leave out any repeat of the play that it took back.
 4. `advance`.
 
 The library takes your word for an outage. If you can't tell when your program stopped, give the
@@ -131,7 +147,12 @@ change is always refused, which is left unsaid below.
 - The effect that resolves is the latest on the pile. It can resolve exactly when every player has
   passed since the pile last changed.
 - `pile` lists the whole pile in order, and `passed` lists every pass since it last changed.
-- A resolution names exactly the effects that it canceled, so no card leaves the pile unreported.
+- A resolution names exactly the effects that it canceled, and a take-back returns its card, so no
+  card leaves the pile unreported.
+- A take-back is accepted exactly when the card is on the pile, that seat played it, and it has
+  never had a response or an announced pass. So nobody else can take back your card.
+- A card that's been taken back never resolves, and every other card stays on the pile, in its
+  place. The turn ends with no pass, and the round for any card below begins at that time.
 - Only the player in turn can respond or pass, and nobody gets a second turn in one round.
 - By seat, turns go round the table in order. By hours, a turn never goes to one player when another
   who has yet to pass would have finished it sooner. Ties, and players with no deadline, go in seat
@@ -166,7 +187,8 @@ change is always refused, which is left unsaid below.
 
 - They take your word for the time, for an outage, for who sent a report and for what a card
   cancels.
-- `play` names no turn, so if it's repeated once the pile is empty again, it's a new card.
+- `play` names no turn, so if it's repeated once the pile is empty again, it's a new card. That
+  includes a repeat of a card that was taken back.
 - Restoring an earlier save takes the game back, and the ids given out since then are used again.
 - Nothing hides how many microseconds a secret call takes, or the size of a save. A player who
   changes their hours moves a public deadline, and their reason for that isn't hidden.
@@ -176,20 +198,21 @@ change is always refused, which is left unsaid below.
 ## What's only tested or checked
 
 Random games of two to nine players are compared with a plain model after every step. They have
-both orders, the outlook, tags, cards aimed at effects, every trigger, restarts, outages, a caller
-who oversleeps and wrong reports. These things are only tested:
+both orders, the outlook, tags, cards aimed at effects, take-backs, every trigger, restarts,
+outages, a caller who oversleeps and wrong reports. These things are only tested:
 
 - Which reason a refusal gives.
 - That a save which is cut short, has grown or is partly wiped is refused, and that an earlier
   version's save is restored if it has a checksum. One from before there was a choice of order is
   restored in seat order, but the version that wrote it can't read this one's saves.
+- That the cards in a save from before there were take-backs may be taken back on the same terms.
 - That giving a turn and giving the outlook each take under a second, with 100 players and 30 years
   of rotas. The outlook takes about a millisecond, and longer if an allowance spans many periods.
 - The Rust caller, including the order in which it takes over a game, that its messages are the same
   however a player passes, and that a date on a message never moves its clock. Its random games have
-  outages, held-up reports and wrong dates, and check every deadline and pass against a stopwatch.
-  test/hosts.sh runs its tests. One is a game of 100 players, 30 years of rotas and a pile of 1,000
-  cards, which takes about two seconds.
+  take-backs, outages, held-up reports and wrong dates, and check every deadline and pass against a
+  stopwatch. test/hosts.sh runs its tests. One is a game of 100 players, 30 years of rotas and a
+  pile of 1,000 cards, which takes about two seconds.
 
 Each call checks its arguments at run time: two or more players, an allowance above zero, and no
 period that ends before it begins. `restore` also checks that a save's parts fit together, such as

@@ -188,6 +188,8 @@ pub fn a_card_is_fresh_until_it_is_answered(
   var answered = List<EffectId>()
   for report in reports {
     invariant every id in answered { referee.has_given_out(id) }
+
+    // The claim holds after every report, and not only after the last.
     invariant referee.is_fresh_except(answered)
 
     before = referee.status()

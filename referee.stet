@@ -162,8 +162,8 @@ export fn Referee.passed(self) -> List<Seat> {
   @game.passed
 }
 
-// Lists the turn in progress and each one still to come in this round, as they will go if nobody
-// responds and no hours change. It's empty if it's nobody's turn. Everyone may see this.
+// Lists the turn in progress and each one still to come in this round, as they will go if the pile
+// and the hours don't change. It's empty if it's nobody's turn. Everyone may see this.
 export fn Referee.outlook(self) -> List<ExpectedTurn> {
   claim @expects(result)
 
