@@ -141,8 +141,9 @@ from a pass, an instruction or the save that followed one, or the new deadline w
 ## What's proved
 
 The claims are on the calls in referee.stet, and those about a whole game are in proved.stet. They
-hold for any number of players, cards and periods. A report that's dated before the game's latest
-change is always refused, which is left unsaid below.
+hold for any number of players, cards and periods. They cover the library, and not the Rust caller.
+One rule comes before all those below: a report that's dated before the game's latest change is
+always refused.
 
 - The effect that resolves is the latest on the pile. It can resolve exactly when every player has
   passed since the pile last changed.
@@ -155,13 +156,13 @@ change is always refused, which is left unsaid below.
   place. The turn ends with no pass, and the round for any card below begins at that time.
 - Only the player in turn can respond or pass, and nobody gets a second turn in one round.
 - By seat, turns go round the table in order. By hours, a turn never goes to one player when another
-  who has yet to pass would have finished it sooner. Ties, and players with no deadline, go in seat
-  order.
+  who has yet to pass would have finished it sooner, going by the hours known when it begins. Ties,
+  and players with no deadline, go in seat order.
 - A game starts in seat order. A choice of order is accepted exactly when the pile is empty, and
   nothing else changes the order.
 - The outlook lists each player who has yet to pass once, with the order and the deadlines described
-  above. If only the time is reported, and each pass as soon as it can be, the round goes exactly as
-  it said. That's to the round's end, or to the first turn that has no deadline.
+  above. If you call `advance` as soon as each pass is due, and report nothing else, the round goes
+  exactly as the outlook said, up to the first turn that has no deadline.
 - A game never uses an effect's id twice, and no effect resolves twice. A response or a pass for a
   turn that has ended is refused for the rest of the game.
 - `advance` announces a pass exactly when the player has had their whole allowance within their
@@ -169,16 +170,16 @@ change is always refused, which is left unsaid below.
   that moment. So no pass comes sooner than an allowance after its turn began, or for a player who
   was never free in it.
 - An outage takes exactly its own period out of everyone's hours, and no later report puts it back.
-  So repeated or overlapping ones give their time back once. The turn in progress keeps its id, its
-  player and whether they're asked, and its time is up at the outage's end exactly if it was at the
-  start.
-- A new schedule doesn't change the past. The turn in progress keeps its id, its player and whether
-  they're asked, and its deadline can only move if the schedule is that player's.
-- Passes by hand and instructions make no difference to the calls that everyone may know about,
-  including the order and the outlook, or to when a pass is announced, over a whole game. Nor do
-  they change whether another pass or instruction is refused, or why. The library is never told what
-  anybody holds.
-- The player in turn is asked unless they have passed in this turn, or their instruction says to pass.
+  Reporting the same period twice gives nobody extra time. A turn that still had time when the
+  outage began doesn't run out during it, and one that had run out stays that way.
+- A new schedule changes only its own player's hours, and only from its date on.
+- After an outage or a new schedule, the turn in progress has the same id and the same player, who
+  is asked or not as before. Only its deadline can move.
+- All game long, passes by hand and instructions make no difference to the calls that everyone may
+  know about, or to when a pass is announced. Nor do they change whether another pass or instruction
+  is refused, or why. The library is never told what anybody holds.
+- `question` names the player in turn, unless they have passed in this turn or their instruction
+  says to pass.
 - A refused report changes nothing, and restoring a save gives the same game.
 - A save without a correct checksum is refused, and so is any save in which one byte has changed.
 - No call loops forever. None panics, unless the game has used up its 2^63 ids for turns or effects.
@@ -187,9 +188,14 @@ change is always refused, which is left unsaid below.
 
 - They take your word for the time, for an outage, for who sent a report and for what a card
   cancels.
-- `play` names no turn, so if it's repeated once the pile is empty again, it's a new card. That
-  includes a repeat of a card that was taken back.
-- Restoring an earlier save takes the game back, and the ids given out since then are used again.
+- A schedule may be dated as far back as the game's latest change. So if you use a player's date, as
+  the Rust caller does, it can give back time that they have used, or end their turn at once.
+- `play` names no turn, so if it's repeated once the pile is empty again, it's a new card. So a card
+  that was taken back can come back that way, and resolve. The Rust caller spots a repeat by its
+  date, and can miss one, as when the player's clock is fast.
+- The instruction that's reported last stands, even if it's an old one that was held up.
+- Restoring an earlier save takes the game back, and the ids given out since then are used again. A
+  late message may then be taken for another turn or card.
 - Nothing hides how many microseconds a secret call takes, or the size of a save. A player who
   changes their hours moves a public deadline, and their reason for that isn't hidden.
 - The checksum is a CRC-32. It misses about one in four billion cases of wider damage, and doesn't
