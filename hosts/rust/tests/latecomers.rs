@@ -1,0 +1,164 @@
+//! Late and repeated messages and a late timer, at a table of three shifts whose turns go by hours.
+use std::time::{Duration, SystemTime};
+
+use station::{at, card, daily, day_and_time, name_of, Backlog, Result, Station, ANN, CY};
+use stet_referee::{EffectId, Order, Period, Play, Schedule, Target};
+
+const SECOND: Duration = Duration::from_secs(1);
+
+/// `blizzard(at(0, 9, 0))`, as saved by a build that kept no messages. Never update it.
+const EARLIER_SAVE: &[u8] = include_bytes!("before_inbox.save");
+
+fn by(seat: usize, name: &str) -> Play {
+    card(seat, name, Target::Player(CY))
+}
+
+fn rota(seat: usize) -> Schedule {
+    let from = [8, 0, 16, 8][seat];
+    Schedule::with_defaults(daily(from, from + 4, 30))
+}
+
+/// The game began at 08:00 on day 0, and no card has been played.
+fn idle_until(now: SystemTime) -> Result<Station> {
+    let mut station = Station::new(&[0, 1, 2, 3].map(rota), 30 * 60 * SECOND, at(0, 8, 0))?;
+    station.set_order(Order::ByHours, at(0, 8, 0))?;
+    station.sleep_until(now)?;
+    station.sent.clear();
+    Ok(station)
+}
+
+/// Ann has played a Blizzard at 09:00 in a message with this date, and Di has until 09:30.
+fn blizzard(dated: SystemTime) -> Result<(Station, EffectId)> {
+    let mut station = idle_until(at(0, 9, 0))?;
+    let blizzard = station.play(&by(ANN, "Blizzard"), dated)?;
+    station.sent.clear();
+    Ok((station, blizzard))
+}
+
+fn power_cut(
+    station: &Station,
+    from: SystemTime,
+    until: SystemTime,
+    backlog: Backlog,
+) -> Result<Station> {
+    Station::take_over(&station.referee.save()?, Period { from, until }, backlog)
+}
+
+/// Returns the messages that were sent since it was last called, without any refusal's reason.
+fn news(station: &mut Station) -> Vec<String> {
+    let lines = station.sent.drain(..).map(|message| {
+        let to = message.to.map_or("all".into(), name_of);
+        let text = if message.text.contains("refused") { "Refused." } else { &message.text };
+        format!("{} to {to}: {text}", day_and_time(message.at))
+    });
+    lines.collect()
+}
+
+#[test]
+fn no_waiting_repeat_beats_the_card_that_was_meant() -> Result<()> {
+    let (fast, again) = (at(0, 9, 0) + SECOND, at(0, 9, 0) + 2 * SECOND);
+    let (mut before, mistake) = blizzard(fast)?;
+    before.sleep_until(again)?;
+    let error = before.play(&by(ANN, "Blizzard"), again).unwrap_err();
+    assert!(error.to_string().starts_with("the pile isn't empty"));
+
+    let plays = vec![
+        (by(ANN, "Blizzard"), fast),
+        (by(ANN, "Blizzard"), again),
+        (by(ANN, "Aurora"), at(0, 9, 7)),
+    ];
+    let backlog = Backlog { take_backs: vec![(ANN, mistake)], plays, ..Backlog::default() };
+    assert_eq!(
+        news(&mut power_cut(&before, at(0, 9, 5), at(0, 11, 0), backlog)?),
+        [
+            "day 0 11:00 to all: Ann takes back Blizzard.",
+            "day 0 11:00 to Ann: Refused.",
+            "day 0 11:00 to Ann: Refused.",
+            "day 0 11:00 to all: Ann plays Aurora.",
+            "day 0 11:00 to all: Seat 3 has until day 0 11:30.",
+            "day 0 11:00 to Seat 3: Will you respond to Aurora?",
+        ]
+    );
+    Ok(())
+}
+
+#[test]
+fn a_repeat_that_arrives_in_the_same_instant_is_refused() -> Result<()> {
+    let now = at(0, 9, 0);
+    let (mut station, mistake) = blizzard(now)?;
+    station.take_back(ANN, mistake, now)?;
+    assert!(station.play(&by(ANN, "Blizzard"), now).is_err());
+    station.play(&by(ANN, "Aurora"), now)?;
+    assert_eq!(
+        news(&mut station),
+        [
+            "day 0 09:00 to all: Ann takes back Blizzard.",
+            "day 0 09:00 to all: Ann plays Aurora.",
+            "day 0 09:00 to all: Seat 3 has until day 0 09:30.",
+            "day 0 09:00 to Seat 3: Will you respond to Aurora?",
+        ]
+    );
+    Ok(())
+}
+
+fn take_back_repeat_and_aurora(mistake: EffectId) -> Backlog {
+    let plays = ["Blizzard", "Aurora"].map(|name| (by(ANN, name), at(0, 9, 0))).into();
+    Backlog { take_backs: vec![(ANN, mistake)], plays, ..Backlog::default() }
+}
+
+#[test]
+fn a_repeat_is_refused_after_an_outage_that_took_no_time() -> Result<()> {
+    let now = at(0, 9, 0);
+    let (before, mistake) = blizzard(now)?;
+    assert_eq!(
+        news(&mut power_cut(&before, now, now, take_back_repeat_and_aurora(mistake))?),
+        [
+            "day 0 09:00 to all: Ann takes back Blizzard.",
+            "day 0 09:00 to Ann: Refused.",
+            "day 0 09:00 to all: Ann plays Aurora.",
+            "day 0 09:00 to all: Seat 3 has until day 0 09:30.",
+            "day 0 09:00 to Seat 3: Will you respond to Aurora?",
+        ]
+    );
+    Ok(())
+}
+
+#[test]
+fn an_earlier_builds_save_lets_in_no_play_up_to_its_latest_change() -> Result<()> {
+    let outage = Period { from: at(0, 9, 0), until: at(0, 9, 0) };
+    let backlog = take_back_repeat_and_aurora(EffectId(1));
+    let mut station = Station::take_over(EARLIER_SAVE, outage, backlog)?;
+    station.sleep_until(at(0, 9, 1))?;
+    station.play(&by(ANN, "Aurora"), at(0, 9, 1))?;
+    assert_eq!(
+        news(&mut station),
+        [
+            "day 0 09:00 to all: Ann takes back Blizzard.",
+            "day 0 09:00 to Ann: Refused.",
+            "day 0 09:00 to Ann: Refused.",
+            "day 0 09:01 to all: Ann plays Aurora.",
+            "day 0 09:01 to all: Seat 3 has until day 0 09:31.",
+            "day 0 09:01 to Seat 3: Will you respond to Aurora?",
+        ]
+    );
+    Ok(())
+}
+
+#[test]
+fn a_play_that_arrives_with_the_take_back_counts_unless_it_predates_the_card() -> Result<()> {
+    let (mut station, mistake) = blizzard(at(0, 9, 0))?;
+    station.sleep_until(at(0, 9, 7))?;
+    station.take_back(ANN, mistake, at(0, 9, 5))?;
+    assert!(station.play(&by(ANN, "Flare"), at(0, 8, 59)).is_err());
+    station.play(&by(ANN, "Aurora"), at(0, 9, 6))?;
+    assert_eq!(
+        news(&mut station),
+        [
+            "day 0 09:07 to all: Ann takes back Blizzard.",
+            "day 0 09:07 to all: Ann plays Aurora.",
+            "day 0 09:07 to all: Seat 3 has until day 0 09:37.",
+            "day 0 09:07 to Seat 3: Will you respond to Aurora?",
+        ]
+    );
+    Ok(())
+}
