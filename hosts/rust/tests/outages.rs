@@ -1,27 +1,23 @@
 //! Plays random games of two to nine players, with outages, late reports and wrong dates.
+mod dice;
+
 use std::time::{Duration, SystemTime, UNIX_EPOCH};
 
+use dice::Dice;
 use station::{at, card, daily, day_and_time, name_of, Backlog, Message, Result, Station};
 use stet_referee::{Instruction, Order, Period, Schedule, Target};
 
 const MINUTE: Duration = Duration::from_secs(60);
 const ALLOWANCE: Duration = Duration::from_secs(30 * 60);
 
-struct Dice(u64);
-
 impl Dice {
-    fn below(&mut self, limit: u64) -> u64 {
-        self.0 = self.0.wrapping_mul(6364136223846793005).wrapping_add(1442695040888963407);
-        (self.0 >> 33) % limit
-    }
-
     fn delay(&mut self) -> Duration {
-        Duration::from_secs(60 * [0, 1, 20, 90, 3000][self.below(5) as usize])
+        Duration::from_secs(60 * self.pick(&[0, 1, 20, 90, 3000]))
     }
 
     /// How far ahead a player's clock is.
     fn lead(&mut self) -> Duration {
-        self.delay() * [0, 1, 200][self.below(3) as usize]
+        self.delay() * self.pick(&[0, 1, 200])
     }
 
     fn hours(&mut self) -> Hours {
