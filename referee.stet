@@ -11,6 +11,7 @@ import bytes { Bytes }
 import ./checksum
 import ./game { ExpectedTurn, Game, Pass, Refusal, Status, Turn, TurnId, outlook_moves_on }
 import ./hours { Allowance, Period, Schedule, counts_real_time }
+import ./inbox  // This puts its calls in the library too.
 import ./instructions { Instruction }
 import ./order { Order }
 import ./pile { Effect, EffectId, Play, Resolution, Seat }

@@ -1,0 +1,55 @@
+import ./helpers { always_free, ann, bob, hour }
+import ./pile { EffectId }
+
+fn new_referee() -> Referee { Referee.new([always_free(), always_free()], 1h, hour(0)) }
+
+fn play_of(card: Str, dated: Moment) -> Message {
+  Message { contents: :play(Play { seat: ann, card }), dated: dated.micros() }
+}
+
+test "a copy of a play is a repeat, whether the first was accepted or refused" {
+  var referee = new_referee(), inbox = Inbox.new()
+  (accepted, refused) = (play_of("Blizzard", hour(9)), play_of("Flare", hour(1)))
+  inbox.deliver(edit referee, accepted, hour(1))
+  expect inbox.deliver(edit referee, refused, hour(1)) fails Refusal.pile_in_use
+  _ = referee.take_back(ann, EffectId(1), hour(1))
+
+  expect inbox.deliver(edit referee, each(accepted, refused), hour(1)) fails Stale.repeat
+  expect referee.pile().is_empty()
+}
+
+test "a play with another player, card or date is a new message" {
+  var referee = new_referee(), inbox = Inbox.new()
+  first = play_of("Blizzard", hour(1))
+  inbox.deliver(edit referee, first, hour(1))
+  _ = referee.take_back(ann, EffectId(1), hour(2))
+
+  by_bob = Message { ..first, contents: :play(Play { seat: bob, card: "Blizzard" }) }
+  second = each(by_bob, play_of("Aurora", hour(1)), play_of("Blizzard", hour(1) + 1us))
+  inbox.deliver(edit referee, second, hour(2))
+  expect referee.pile().size == 1
+}
+
+test "a play is only too old if it's dated before the latest card was played or resolved" {
+  var referee = new_referee(), inbox = Inbox.new()
+  inbox.deliver(edit referee, play_of("Blizzard", hour(-5)), hour(1))
+  _ = referee.take_back(ann, EffectId(1), hour(2))
+  latest = each(hour(1), hour(3))
+  if latest == hour(3) { inbox.note_resolution(latest) }
+
+  stale = play_of("Flare", latest - 1us)
+  expect inbox.deliver(edit referee, stale, hour(4)) fails Stale.before_latest_card
+  inbox.deliver(edit referee, play_of("Flare", latest), hour(4))
+}
+
+test "a play that has been forgotten stays refused, even if the clock goes back" {
+  var referee = new_referee(), inbox = Inbox.new()
+  blizzard = play_of("Blizzard", hour(1))
+  inbox.deliver(edit referee, blizzard, hour(1))
+  _ = referee.take_back(ann, EffectId(1), hour(1))
+  inbox.note_resolution(hour(2))
+  expect inbox.plays.handled.is_empty()
+
+  inbox.note_resolution(hour(1))
+  expect inbox.deliver(edit referee, blizzard, hour(1)) fails Stale.before_latest_card
+}
