@@ -4,9 +4,12 @@
 must only panic explicitly
 must terminate
 
+import bytes { Bytes }
+
+import ./checksum
 import ./game { Refusal }
 import ./pile { Play }
-import ./referee { Referee }
+import ./referee { NotASavedGame, Referee }
 
 // The date on a message, in microseconds since 1970. A wrong clock can give one that's too far off
 // to be a Moment.
@@ -19,19 +22,22 @@ pub type Contents = play(Play)
 pub data Message { contents: Contents, dated: Date }
 
 // Why a message was kept from the referee.
-pub type Stale = repeat | before_latest_card
+pub type Stale = repeat | before_latest_card | unrecorded
 
 Stale is Shown {
   fn text(self) -> Text {
     match self {
       :repeat => "that's a repeat of an earlier message"
       :before_latest_card => "that's dated before the latest card was played or resolved"
+      :unrecorded => "that's dated before messages were kept, so it may be a repeat"
     }
   }
 }
 
 // Messages of one kind. Those dated before `earliest` can never count, so they may be forgotten.
 type Log { earliest: Date? = none, handled: Set<Message> = Set() }
+
+Log is Bytes
 
 // Notes the message as handled, and fails if it's a repeat or `date` is too old.
 fn Log.admit(edit self, message: Message, date: Date, too_old: Stale) fails Stale {
@@ -48,7 +54,13 @@ fn Log.close_before(edit self, date: Date) {
 }
 
 // The messages of one game.
-pub type Inbox { plays: Log = Log {} }
+pub type Inbox {
+  // If the game was taken over from a save that had no inbox, this is that save's latest change.
+  unrecorded_until: Moment? = none,
+  plays: Log = Log {},
+}
+
+Inbox is Bytes
 
 export fn Inbox.new() -> Inbox { Inbox {} }
 
@@ -56,6 +68,8 @@ export fn Inbox.new() -> Inbox { Inbox {} }
 // stays as it was, and any copy that comes later is a repeat.
 export fn Inbox.deliver(edit self, edit referee: Referee, message: Message, now: Moment)
     fails Stale | Refusal {
+  if @unrecorded_until is some(end) and message.dated <= end.micros() { fail Stale.unrecorded }
+
   match message.contents {
     :play(play) => {
       @plays.admit(message, message.dated, :before_latest_card)
@@ -68,3 +82,23 @@ export fn Inbox.deliver(edit self, edit referee: Referee, message: Message, now:
 // Call this on announcing that a card has resolved. A response needs no such call, since the pile
 // can't be empty again until something has resolved.
 export fn Inbox.note_resolution(edit self, now: Moment) { @plays.close_before(now.micros()) }
+
+data SavedGame { referee: Referee, inbox: Inbox }
+
+SavedGame is Bytes
+
+// Returns a referee and its inbox as bytes, for `restore_game`. Keep them after each message, even
+// one that's refused. They hold the secrets, and aren't encrypted.
+export fn save_game(referee: Referee, inbox: Inbox) -> List<u8> {
+  checksum.wrap(bytes.encode(SavedGame { referee, inbox }))
+}
+
+// Carries on from `save_game` or from a referee's own save. That has no messages, so any that's
+// dated at or before its latest change is then refused.
+export fn restore_game(saved: [u8]) -> (Referee, Inbox) fails NotASavedGame {
+  contents = checksum.unwrap(saved) else fail NotASavedGame {}
+  if bytes.try_decode<SavedGame>(contents) is some(game) { return (game.referee, game.inbox) }
+
+  referee = Referee.restore(saved)
+  (referee, Inbox { unrecorded_until: referee.last_changed() })
+}

@@ -53,3 +53,40 @@ test "a play that has been forgotten stays refused, even if the clock goes back"
   inbox.note_resolution(hour(1))
   expect inbox.deliver(edit referee, blizzard, hour(1)) fails Stale.before_latest_card
 }
+
+test "a restart keeps the messages, and doesn't make an old date too old" {
+  var referee = new_referee(), inbox = Inbox.new()
+  blizzard = play_of("Blizzard", hour(1))
+  inbox.deliver(edit referee, blizzard, hour(1))
+  _ = referee.take_back(ann, EffectId(1), hour(2))
+
+  (referee, inbox) = restore_game(save_game(referee, inbox))
+  expect inbox.deliver(edit referee, blizzard, hour(3)) fails Stale.repeat
+  inbox.deliver(edit referee, play_of("Aurora", hour(1)), hour(3))
+}
+
+test "after a referee's own save, nothing counts that's dated up to its latest change" {
+  var (referee, inbox) = restore_game(new_referee().save())
+  if each(false, true) { (referee, inbox) = restore_game(save_game(referee, inbox)) }
+  expect referee == new_referee()
+
+  expect inbox.deliver(edit referee, play_of("Aurora", hour(0)), hour(0)) fails Stale.unrecorded
+  inbox.deliver(edit referee, play_of("Aurora", hour(0) + 1us), hour(0))
+}
+
+test "a damaged save is refused, with or without an inbox" {
+  saved = each(save_game(new_referee(), Inbox.new()), new_referee().save())
+  expect restore_game(saved + [0]) fails NotASavedGame {}
+  for at, byte in saved {
+    expect restore_game(saved[..at]) fails NotASavedGame {}
+    for bit in 0..8 {
+      var damaged = copy saved
+      damaged[at] = byte ^ (1 << bit)
+      expect restore_game(damaged) fails NotASavedGame {}
+    }
+  }
+}
+
+test "a referee can't be restored by itself from a save that has an inbox" {
+  expect Referee.restore(save_game(new_referee(), Inbox.new())) fails NotASavedGame {}
+}

@@ -80,7 +80,7 @@ pub type Referee {
   // An order stands until the table chooses again.
   claim every pub method except [set_order] { @game.order == old @game.order }
 
-Referee is Bytes
+pub Referee is Bytes
 
 // The bytes that were given to `restore` aren't a saved game, or have been damaged.
 pub data NotASavedGame {}
@@ -177,6 +177,8 @@ export fn Referee.order(self) -> Order {
 
   @game.order
 }
+
+pub fn Referee.last_changed(self) -> Moment { @game.changed_at }
 
 // Reports the table's choice of how turns are given, which it can only make on an empty pile.
 export fn Referee.set_order(edit self, order: Order, now: Moment) fails Refusal {
@@ -473,8 +475,6 @@ spec fn Referee.has_everyone_passed(self) -> Bool {
 }
 
 pub spec fn Referee.expects(self, turns: [ExpectedTurn]) -> Bool { @game.expects(turns) }
-
-pub spec fn Referee.last_changed(self) -> Moment { @game.changed_at }
 
 pub spec fn Referee.is_over(self, turn: TurnId) -> Bool { Int(turn) < @game.turn_number }
 
