@@ -1,9 +1,7 @@
 # Notes
 
 ## Open questions
-- A card can't be taken back "once anybody has passed on" it. Does that include a pass by hand or by
-  instruction that hasn't been announced? It's taken not to, since the refusal would give that pass
-  away, against rule 5.
+None.
 
 ## Rules that must always hold
 1. The latest response resolves first.
@@ -15,11 +13,12 @@
 5. Nobody can tell from what's announced, or when, whether I passed by hand, by instruction or by
    running out of time, or what I hold.
 6. I'm always asked, unless I've passed or my own instruction says to pass.
-7. A report that's refused changes nothing, and a restart loses nothing that was saved.
+7. A report that's refused changes nothing, except that the small caller will know a copy of it for a
+   repeat. A restart loses nothing that was saved.
 8. A damaged save is refused, with no exception for old ones.
 9. A game never uses an effect's id or a turn's id twice, so a late or repeated report can't be
-   taken for another's. README.md gives the two limits: `play` names no turn, and restoring an
-   earlier save gives out ids again.
+   taken for another's. README.md gives the two limits: the referee's `play` names no turn, and
+   restoring an earlier save gives out ids again.
 10. No card leaves the pile without the table hearing that it resolved, was canceled or was taken
     back.
 11. A new schedule leaves the turn in progress as it is, apart from its own player's deadline.
@@ -32,6 +31,7 @@
 16. Nobody but me can take back my card.
 17. A card that's been taken back never resolves, and every other card stays on the pile, in its
     place.
+18. In the small caller, a play that arrives twice counts once at most.
 
 ## Other rules
 - Any player may play on an empty pile, as far as the referee is concerned. Only the caller knows
@@ -64,14 +64,15 @@
   waits for them even though others are free.
 - An outage may have begun at any time, and may be reported on an empty pile.
 - When the small caller takes over a game, it tells the sender of a waiting report that's refused,
-  and carries on. It accepts a waiting play unless that's dated before the saved game's latest
-  change. The same goes for a waiting choice of order. Those are taken oldest first, and before any
-  waiting play. A play, a schedule or a choice of order from during the outage that only turns up
-  afterward is refused.
+  and carries on. It accepts a waiting choice of order unless that's dated before the saved game's
+  latest change. Those are taken oldest first, and before any waiting play. A schedule or a choice
+  of order from during the outage that only turns up afterward is refused.
 - Take-backs that waited out an outage are handled in the order that they arrived. Waiting choices
   of order come before them, and so are refused even if a take-back then empties the pile.
-- A waiting play that repeats a card on the saved pile is refused unless it's dated after the saved
-  game's latest change, so that it can't bring back a card that has just been taken back.
+- A card was played or resolved when the table heard so, whatever the date on its message. So if a
+  mistaken card is itself held up, a replacement that was sent before it arrived is too old.
+- A message that's too old is refused as that, even if it's a repeat too. Either reason comes before
+  any of the referee's, such as that the pile is in use.
 - The library refuses a report that's dated before the game's latest change. So a caller that gives
   it a date far ahead has to restore an earlier save.
 - In the small caller, a play, response, schedule, instruction or choice of order that's dated later

@@ -5,8 +5,8 @@ use std::fmt::Display;
 use std::time::{Duration, SystemTime, UNIX_EPOCH};
 
 use stet_referee::{
-    Effect, EffectId, ExpectedTurn, Instruction, Order, Period, Play, Referee, Schedule, Status,
-    Target, Turn, TurnId,
+    restore_game, save_game, Contents, Effect, EffectId, ExpectedTurn, Inbox, Instruction, Order,
+    Period, Play, Referee, Schedule, Status, Target, Turn, TurnId,
 };
 
 pub type Result<T> = std::result::Result<T, Box<dyn Error>>;
@@ -38,6 +38,7 @@ pub struct Backlog {
 
 pub struct Station {
     pub referee: Referee,
+    inbox: Inbox,
     pub sent: Vec<Message>,
     announced: Option<Turn>,
     asked: Option<TurnId>,
@@ -49,20 +50,17 @@ pub struct Station {
 impl Station {
     /// Starts a game. A saved one has to be taken over, so that its outage can't be left out.
     pub fn new(schedules: &[Schedule], allowance: Duration, now: SystemTime) -> Result<Station> {
-        Ok(Station::running(Referee::new(schedules, allowance.into(), now)?, now))
+        let referee = Referee::new(schedules, allowance.into(), now)?;
+        Ok(Station::running(referee, Inbox::new()?, now))
     }
 
     /// Takes over a saved game at the end of an outage, and tells everyone where it stands.
     pub fn take_over(saved: &[u8], outage: Period, mut backlog: Backlog) -> Result<Station> {
         let now = outage.until;
-        let mut station = Station::running(Referee::restore(saved)?, now);
+        let (referee, inbox) = restore_game(saved)?;
+        let mut station = Station::running(referee, inbox, now);
 
-        // Once the outage is the game's latest change, every waiting play would look like a repeat,
-        // and every waiting choice of order would look stale.
-        backlog.plays.retain(|(play, dated)| {
-            let outcome = station.check_date_if_idle(*dated);
-            station.tell_if_refused(play.seat, outcome)
-        });
+        // Once the outage is the game's latest change, every waiting choice would look stale.
         backlog.orders.retain(|(seat, _, dated)| {
             let outcome = station.check_date_if_idle(*dated);
             station.tell_if_refused(*seat, outcome)
@@ -85,29 +83,31 @@ impl Station {
             let outcome = station.respond(turn, &play, now);
             station.tell_if_refused(play.seat, outcome);
         }
-        for &(seat, effect) in &backlog.take_backs {
+        for (seat, effect) in backlog.take_backs {
             let outcome = station.take_back(seat, effect, now);
             station.tell_if_refused(seat, outcome);
         }
         for (play, dated) in backlog.plays {
-            // A take-back may have emptied a pile that was in use when the dates were checked. A
-            // stale play keeps its date, so that it's refused and can't bring the card back.
-            let is_stale =
-                !backlog.take_backs.is_empty() && predates(saved, &play, now.min(dated))?;
-            let outcome = station.play(&play, if is_stale { dated } else { now });
+            let outcome = station.play(&play, dated);
             station.tell_if_refused(play.seat, outcome);
         }
         station.wake(now)?;
         Ok(station)
     }
 
-    fn running(referee: Referee, now: SystemTime) -> Station {
-        Station { referee, sent: Vec::new(), announced: None, asked: None, now }
+    fn running(referee: Referee, inbox: Inbox, now: SystemTime) -> Station {
+        Station { referee, inbox, sent: Vec::new(), announced: None, asked: None, now }
+    }
+
+    /// The bytes for `take_over`. Keep them after each `wake` and each message, even a refused one.
+    /// The referee's own save isn't enough, since it leaves out the messages that were handled.
+    pub fn save(&self) -> Result<Vec<u8>> {
+        Ok(save_game(&self.referee, &self.inbox)?)
     }
 
     pub fn play(&mut self, play: &Play, dated: SystemTime) -> Result<EffectId> {
-        self.check_date_if_idle(dated)?;
-        let id = self.referee.play(play, self.now)?;
+        self.deliver(Contents::Play(play.clone()), dated)?;
+        let id = self.referee.pile()?[0].id;
         self.send(None, format!("{} plays {}.", name_of(play.seat), play.card));
         self.carry_on()?;
         Ok(id)
@@ -212,7 +212,13 @@ impl Station {
         Ok(())
     }
 
-    /// A play or a choice of order names no turn, and only its date would show that it's a repeat.
+    /// Passes a message on to the referee at the station's time, unless it's a repeat or too old.
+    fn deliver(&mut self, contents: Contents, dated: SystemTime) -> Result<()> {
+        let message = stet_referee::Message { contents, dated: micros_since_1970(dated) };
+        Ok(self.inbox.deliver(&mut self.referee, &message, self.now)?)
+    }
+
+    /// A choice of order names no turn, and only its date would show that it's a repeat.
     fn check_date_if_idle(&mut self, dated: SystemTime) -> Result<()> {
         if self.referee.status()? == Status::Idle {
             // No pass can be due, so this only refuses a date from before the game's latest change.
@@ -236,6 +242,7 @@ impl Station {
     fn carry_on(&mut self) -> Result<()> {
         if let Status::Ready(effect) = self.referee.status()? {
             let resolution = self.referee.resolve(effect.id, &canceled_by(&effect), self.now)?;
+            self.inbox.note_resolution(self.now)?;
             self.send(None, format!("{} resolves.", effect.play.card));
             for canceled in resolution.canceled {
                 self.send(None, format!("{} is canceled.", canceled.play.card));
@@ -268,12 +275,11 @@ impl Station {
     }
 }
 
-/// Whether a play is from before a saved game's latest change, or is the one that made that change.
-fn predates(saved: &[u8], play: &Play, dated: SystemTime) -> Result<bool> {
-    // This is a spare referee, since `advance` may end the turn as well as check the date.
-    let mut spare = Referee::restore(saved)?;
-    let is_on_pile = spare.pile()?.iter().any(|effect| effect.play == *play);
-    Ok(spare.advance(if is_on_pile { dated - Duration::from_micros(1) } else { dated }).is_err())
+fn micros_since_1970(time: SystemTime) -> i128 {
+    match time.duration_since(UNIX_EPOCH) {
+        Ok(after) => after.as_micros() as i128,
+        Err(before) => -(before.duration().as_micros() as i128),
+    }
 }
 
 /// The one card rule that matters to the pile: a Forecast cancels the effects that it targets.

@@ -41,7 +41,7 @@ fn power_cut(
     until: SystemTime,
     backlog: Backlog,
 ) -> Result<Station> {
-    Station::take_over(&station.referee.save()?, Period { from, until }, backlog)
+    Station::take_over(&station.save()?, Period { from, until }, backlog)
 }
 
 /// Returns the messages that were sent since it was last called, without any refusal's reason.

@@ -28,7 +28,7 @@ fn blizzard() -> Result<Station> {
 
 /// The station is down from then until 11:00 on day 0.
 fn power_cut(station: &Station, from: SystemTime, backlog: Backlog) -> Result<Station> {
-    Station::take_over(&station.referee.save()?, Period { from, until: at(0, 11, 0) }, backlog)
+    Station::take_over(&station.save()?, Period { from, until: at(0, 11, 0) }, backlog)
 }
 
 /// Returns the messages that were sent since it was last called.
@@ -159,7 +159,7 @@ fn a_play_that_waited_out_a_power_cut_counts_unless_it_is_a_repeat() -> Result<(
         news(&mut power_cut(&before, at(0, 10, 30), backlog)?),
         [
             "day 0 11:00 to Ann: Your message was refused: \
-                that time is before the game's latest change.",
+                that's dated before the latest card was played or resolved.",
             "day 0 11:00 to all: Bob plays Aurora.",
             "day 0 11:00 to all: Cy has until day 0 11:30.",
             "day 0 11:00 to Cy: Will you respond to Aurora?",

@@ -123,7 +123,7 @@ fn choices_that_waited_out_an_outage_count_oldest_first_and_before_a_waiting_pla
     };
     let outage = Period { from: at(0, 9, 0), until: at(0, 11, 0) };
     assert_eq!(
-        news(&mut Station::take_over(&idle()?.referee.save()?, outage, backlog)?),
+        news(&mut Station::take_over(&idle()?.save()?, outage, backlog)?),
         [
             "day 0 11:00 to Cy: Your message was refused: \
                 that time is before the game's latest change.",

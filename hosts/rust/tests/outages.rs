@@ -112,10 +112,10 @@ fn play_a_game(seed: u64, order: Order) -> Result<()> {
     let mut station = Station::new(&schedules, ALLOWANCE, now)?;
     station.set_order(order, at(365, 0, 0))?;
 
-    for _ in 0..120 {
+    for step in 0..120 {
         let (began, before) = (now, station.turn()?);
         station.sent.clear();
-        now = take_a_step(&mut dice, &mut station, &mut watch, now)?;
+        now = take_a_step(&mut dice, &mut station, &mut watch, now, step)?;
 
         // The table hears of nothing in the past, and a turn that it hears of is still all to come.
         for message in &station.sent {
@@ -139,7 +139,7 @@ fn restart(
     backlog: Backlog,
 ) -> Result<()> {
     let outage = Period { from: watch.now, until };
-    *station = Station::take_over(&station.referee.save()?, outage, backlog)?;
+    *station = Station::take_over(&station.save()?, outage, backlog)?;
     watch.now = until;
     assert!(station.sent.iter().all(|it| !it.text.contains("refused")), "{:?}", station.sent);
     Ok(())
@@ -151,10 +151,13 @@ fn take_a_step(
     station: &mut Station,
     watch: &mut Stopwatch,
     now: SystemTime,
+    step: u64,
 ) -> Result<SystemTime> {
     let seat = dice.below(watch.hours.len() as u64) as usize;
     let (earlier, later) = (now - dice.delay(), now + dice.delay());
-    let ahead = now + dice.lead();
+    // No two steps give the same date, so no message is a repeat. post.rs sends those.
+    let stamp = Duration::from_micros(step);
+    let ahead = now + dice.lead() + stamp;
     let any_date = [earlier, ahead][dice.below(2) as usize];
     let pile_is_low = station.referee.pile()?.len() < 3;
     let mut backlog = Backlog::default();

@@ -112,7 +112,7 @@ impl Table {
         }
 
         let take_backs = backlog.take_backs.len();
-        self.station = Station::take_over(&self.station.referee.save()?, outage, backlog)?;
+        self.station = Station::take_over(&self.station.save()?, outage, backlog)?;
         let mut answers = self.station.sent.drain(..).filter(|message| {
             ["refused", " plays ", " takes back "].iter().any(|it| message.text.contains(it))
         });
@@ -147,7 +147,8 @@ impl Table {
                 _ = self.station.take_back(turn.effect.play.seat, turn.effect.id, self.now);
             }
             _ => {
-                self.now = self.now + self.gap();
+                let gap = self.gap();
+                self.now += gap;
                 self.station.sleep_until(self.now)?;
             }
         }

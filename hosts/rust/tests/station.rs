@@ -19,7 +19,7 @@ fn blizzard() -> Result<Station> {
 
 /// The station goes down in Bob's turn, and comes back at noon on day 3.
 fn after_a_power_cut(from: SystemTime, backlog: Backlog) -> Result<Station> {
-    Station::take_over(&blizzard()?.referee.save()?, Period { from, until: at(3, 12, 0) }, backlog)
+    Station::take_over(&blizzard()?.save()?, Period { from, until: at(3, 12, 0) }, backlog)
 }
 
 /// Plays to the end, and returns every message that Bob's opponents get.
@@ -129,7 +129,7 @@ fn a_repeat_of_a_play_is_refused_if_it_has_its_first_date() -> Result<()> {
     let mut station = blizzard()?;
     station.sleep_until(at(3, 0, 0))?;
     let error = station.play(&card(ANN, "Blizzard", Target::Player(CY)), at(1, 8, 0)).unwrap_err();
-    assert_eq!(error.to_string(), "that time is before the game's latest change");
+    assert_eq!(error.to_string(), "that's dated before the latest card was played or resolved");
     Ok(())
 }
 

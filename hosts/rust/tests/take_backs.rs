@@ -24,7 +24,7 @@ fn blizzard() -> Result<(Station, EffectId)> {
 /// The station is down from 09:05 until 11:00 on day 0.
 fn power_cut(station: &Station, backlog: Backlog) -> Result<Station> {
     let outage = Period { from: at(0, 9, 5), until: at(0, 11, 0) };
-    Station::take_over(&station.referee.save()?, outage, backlog)
+    Station::take_over(&station.save()?, outage, backlog)
 }
 
 /// Returns the messages that were sent since it was last called.
@@ -136,15 +136,17 @@ fn a_waiting_response_beats_a_waiting_take_back() -> Result<()> {
 #[test]
 fn a_waiting_take_back_lets_in_no_stale_or_repeated_play() -> Result<()> {
     let (before, blizzard) = blizzard()?;
-    for stale in [(by(ANN, "Blizzard"), at(0, 9, 0)), (by(ANN, "Flare"), at(0, 8, 59))] {
+    for (name, dated, why) in [
+        ("Blizzard", at(0, 9, 0), "that's a repeat of an earlier message"),
+        ("Flare", at(0, 8, 59), "that's dated before the latest card was played or resolved"),
+    ] {
         let mut backlog = aurora_in_place_of(blizzard);
-        backlog.plays.insert(0, stale);
+        backlog.plays.insert(0, (by(ANN, name), dated));
         assert_eq!(
             news(&mut power_cut(&before, backlog)?)[..3],
             [
                 "day 0 11:00 to all: Ann takes back Blizzard.",
-                "day 0 11:00 to Ann: Your message was refused: \
-                    that time is before the game's latest change.",
+                &format!("day 0 11:00 to Ann: Your message was refused: {why}."),
                 "day 0 11:00 to all: Ann plays Aurora.",
             ]
         );
