@@ -2,8 +2,9 @@
 use std::time::{Duration, SystemTime};
 
 use station::{at, card, daily, day_and_time, name_of, Backlog, Result, Station, ANN, CY};
-use stet_referee::{EffectId, Order, Period, Play, Schedule, Target};
+use stet_referee::{EffectId, Instruction, Order, Period, Play, Schedule, Target};
 
+const DI: usize = 3;
 const SECOND: Duration = Duration::from_secs(1);
 
 /// `blizzard(at(0, 9, 0))`, as saved by a build that kept no messages. Never update it.
@@ -160,5 +161,54 @@ fn a_play_that_arrives_with_the_take_back_counts_unless_it_predates_the_card() -
             "day 0 09:07 to Seat 3: Will you respond to Aurora?",
         ]
     );
+    Ok(())
+}
+
+#[test]
+fn a_response_that_the_caller_overslept_counts_when_it_is_handled() -> Result<()> {
+    let (mut station, _) = blizzard(at(0, 9, 0))?;
+    let turn = station.turn()?.unwrap().id;
+    station.wake(at(0, 9, 45))?;
+    station.respond(turn, &by(DI, "Tailwind"), at(0, 9, 20))?;
+    assert_eq!(
+        news(&mut station),
+        [
+            "day 0 09:45 to all: Seat 3 responds with Tailwind.",
+            "day 0 09:45 to all: Ann has until day 0 10:15.",
+            "day 0 09:45 to Ann: Will you respond to Tailwind?",
+        ]
+    );
+
+    station.wake(at(0, 9, 45))?;
+    assert!(station.sent.is_empty());
+    Ok(())
+}
+
+#[test]
+fn a_secret_message_does_not_bring_a_late_pass_forward() -> Result<()> {
+    for secret in ["nothing", "instruction", "pass"] {
+        let (mut station, _) = blizzard(at(0, 9, 0))?;
+        let turn = station.turn()?.unwrap().id;
+        if secret != "nothing" {
+            station.wake(at(0, 9, 32))?;
+        }
+        match secret {
+            "instruction" => {
+                station.set_instruction(CY, &Instruction::PassUnless(vec![]), at(0, 9, 32))?
+            }
+            "pass" => station.pass(turn, DI)?,
+            _ => {}
+        }
+
+        station.wake(at(0, 9, 35))?;
+        assert_eq!(
+            news(&mut station),
+            [
+                "day 0 09:35 to all: Seat 3 passes.",
+                "day 0 09:35 to all: Ann has until day 0 10:05.",
+                "day 0 09:35 to Ann: Will you respond to Blizzard?",
+            ]
+        );
+    }
     Ok(())
 }
