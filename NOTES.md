@@ -32,13 +32,15 @@ None.
 17. A card that's been taken back never resolves, and every other card stays on the pile, in its
     place.
 18. In the small caller, a play that arrives twice counts once at most.
+19. Only the timer or the end of an outage announces a pass, so nobody can tell that my secret
+    message came.
 
 ## Other rules
 - Any player may play on an empty pile, as far as the referee is concerned. Only the caller knows
   whose go it is.
 - A player who has passed, by hand or by instruction, may still respond until the pass is announced.
 - A response that comes after the deadline counts if the pass hasn't been announced yet, so that an
-  outage doesn't cost a player their answer.
+  outage or a late timer doesn't cost a player their answer.
 - Likewise, a card may be taken back after the first turn's deadline, until that pass is announced.
 - A take-back with several faults is refused for the first of these: its date, its seat, an effect
   that isn't on the pile, another player's card, and being too late.

@@ -42,8 +42,7 @@ pub struct Station {
     pub sent: Vec<Message>,
     announced: Option<Turn>,
     asked: Option<TurnId>,
-    /// The station's clock, which never goes back. Only `wake` and `sleep_until` move it, so bring
-    /// it up to date before handing over a message. A player's date is never taken for the time.
+    /// The station's clock, which never goes back. A player's date is never taken for the time.
     now: SystemTime,
 }
 
@@ -103,6 +102,12 @@ impl Station {
     /// The referee's own save isn't enough, since it leaves out the messages that were handled.
     pub fn save(&self) -> Result<Vec<u8>> {
         Ok(save_game(&self.referee, &self.inbox)?)
+    }
+
+    /// Call this with the true time before handing over any message. It announces nothing, even if
+    /// a pass is overdue.
+    pub fn set_clock(&mut self, time: SystemTime) {
+        self.now = self.now.max(time);
     }
 
     pub fn play(&mut self, play: &Play, dated: SystemTime) -> Result<EffectId> {
@@ -194,9 +199,10 @@ impl Station {
         Ok(self.turn()?.and_then(|turn| turn.deadline))
     }
 
-    /// An alarm that was missed takes effect now, so that the next player loses no time.
+    /// Only the timer may call this, or a pass could show that a secret message had come. An alarm
+    /// that was missed takes effect now, so that the next player loses no time.
     pub fn wake(&mut self, time: SystemTime) -> Result<()> {
-        self.now = self.now.max(time);
+        self.set_clock(time);
         if let Some(pass) = self.referee.advance(self.now)? {
             self.send(None, format!("{} passes.", name_of(pass.seat)));
         }
@@ -208,7 +214,7 @@ impl Station {
         while let Some(alarm) = self.alarm()?.filter(|alarm| *alarm <= end) {
             self.wake(alarm)?;
         }
-        self.now = self.now.max(end);
+        self.set_clock(end);
         Ok(())
     }
 

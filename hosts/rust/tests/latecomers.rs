@@ -168,7 +168,7 @@ fn a_play_that_arrives_with_the_take_back_counts_unless_it_predates_the_card() -
 fn a_response_that_the_caller_overslept_counts_when_it_is_handled() -> Result<()> {
     let (mut station, _) = blizzard(at(0, 9, 0))?;
     let turn = station.turn()?.unwrap().id;
-    station.wake(at(0, 9, 45))?;
+    station.set_clock(at(0, 9, 45));
     station.respond(turn, &by(DI, "Tailwind"), at(0, 9, 20))?;
     assert_eq!(
         news(&mut station),
@@ -190,7 +190,7 @@ fn a_secret_message_does_not_bring_a_late_pass_forward() -> Result<()> {
         let (mut station, _) = blizzard(at(0, 9, 0))?;
         let turn = station.turn()?.unwrap().id;
         if secret != "nothing" {
-            station.wake(at(0, 9, 32))?;
+            station.set_clock(at(0, 9, 32));
         }
         match secret {
             "instruction" => {

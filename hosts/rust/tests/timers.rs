@@ -37,7 +37,7 @@ fn send_a_secret(
     now: SystemTime,
 ) -> Result<()> {
     let turn = station.turn()?;
-    station.wake(now)?;
+    station.set_clock(now);
     // Some are refused, which mustn't show either.
     _ = match (dice.below(3), turn) {
         (0, Some(turn)) => station.pass(turn.id, turn.seat),
@@ -50,7 +50,7 @@ fn send_a_secret(
 /// Sends something that the table may hear of. It's fair by all that its player had heard.
 fn send_openly(dice: &mut Dice, station: &mut Station, seat: usize, now: SystemTime) -> Result<()> {
     let turn = station.turn()?;
-    station.wake(now)?;
+    station.set_clock(now);
     let play = |seat| card(seat, &format!("Card {now:?}"), Target::Player(0));
     match (dice.below(4), turn) {
         (0, _) => station.send_outlook(seat)?,
