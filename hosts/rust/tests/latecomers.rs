@@ -1,7 +1,7 @@
 //! Late and repeated messages and a late timer, at a table of three shifts whose turns go by hours.
 use std::time::{Duration, SystemTime};
 
-use station::{at, card, daily, day_and_time, name_of, Backlog, Result, Station, ANN, CY};
+use station::{at, card, daily, day_and_time, name_of, Backlog, Result, Station, ANN, BOB, CY};
 use stet_referee::{EffectId, Instruction, Order, Period, Play, Schedule, Target};
 
 const DI: usize = 3;
@@ -210,5 +210,57 @@ fn a_secret_message_does_not_bring_a_late_pass_forward() -> Result<()> {
             ]
         );
     }
+    Ok(())
+}
+
+/// Ann has played a Blizzard at 11:00, so Di's turn and then hers exactly fill their free hours.
+fn blizzard_at_eleven() -> Result<Station> {
+    let mut station = idle_until(at(0, 11, 0))?;
+    station.play(&by(ANN, "Blizzard"), at(0, 11, 0))?;
+    Ok(station)
+}
+
+#[test]
+fn a_timer_that_is_five_seconds_late_keeps_the_round_to_the_outlook() -> Result<()> {
+    let mut station = blizzard_at_eleven()?;
+    let outlook =
+        [(DI, at(0, 11, 30)), (ANN, at(0, 12, 0)), (CY, at(0, 16, 30)), (BOB, at(1, 0, 30))];
+    for (seat, deadline) in outlook {
+        let turn = station.turn()?.unwrap();
+        assert_eq!((turn.seat, turn.deadline), (seat, Some(deadline)));
+        station.sent.clear();
+        station.wake(deadline + 5 * SECOND)?;
+        assert!(station.sent.iter().all(|message| message.at == deadline + 5 * SECOND));
+    }
+    assert_eq!(
+        news(&mut station),
+        ["day 1 00:30 to all: Bob passes.", "day 1 00:30 to all: Blizzard resolves."]
+    );
+
+    // It resolved when the table heard so, and not at the deadline.
+    assert!(station.play(&by(CY, "Flare"), at(1, 0, 30) + 4 * SECOND).is_err());
+    station.play(&by(CY, "Flare"), at(1, 0, 30) + 5 * SECOND)?;
+    Ok(())
+}
+
+#[test]
+fn after_a_timer_that_is_six_seconds_late_the_next_turn_begins_then() -> Result<()> {
+    let mut station = blizzard_at_eleven()?;
+    station.wake(at(0, 11, 30) + 6 * SECOND)?;
+    assert_eq!(station.turn()?.unwrap().seat, CY);
+    Ok(())
+}
+
+#[test]
+fn the_next_turn_never_begins_before_the_latest_change() -> Result<()> {
+    let (mut station, _) = blizzard(at(0, 9, 0))?;
+    station.set_clock(at(0, 9, 30) + 2 * SECOND);
+    station.set_schedule(BOB, &rota(BOB), at(0, 9, 30) + 2 * SECOND)?;
+    station.wake(at(0, 9, 30) + 4 * SECOND)?;
+    assert_eq!(station.alarm()?, Some(at(0, 10, 0) + 2 * SECOND));
+
+    let (before, _) = blizzard(at(0, 9, 0))?;
+    let station = power_cut(&before, at(0, 9, 30), at(0, 9, 30) + 3 * SECOND, Backlog::default())?;
+    assert_eq!(station.alarm()?, Some(at(0, 10, 0) + 3 * SECOND));
     Ok(())
 }
