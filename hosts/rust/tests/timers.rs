@@ -4,8 +4,8 @@ mod dice;
 use std::time::{Duration, SystemTime};
 
 use dice::Dice;
-use station::{at, card, daily, Message, Result, Station};
-use stet_referee::{Instruction, Order, Schedule, Target};
+use station::{at, card, daily, Backlog, Message, Result, Station};
+use stet_referee::{Instruction, Order, Period, Schedule, Target};
 
 impl Dice {
     fn rota(&mut self) -> Schedule {
@@ -67,6 +67,26 @@ fn send_openly(dice: &mut Dice, station: &mut Station, seat: usize, now: SystemT
     Ok(())
 }
 
+fn is_on_time(lateness: Duration, allowance: Duration) -> bool {
+    lateness <= Duration::from_secs(5) && lateness < allowance
+}
+
+/// A pass is announced exactly if it's due. The next player loses only what a timer that's on time
+/// was late by, which is never their whole turn.
+fn run_the_timer(station: &mut Station, allowance: Duration, now: SystemTime) -> Result<()> {
+    let lateness = station.alarm()?.and_then(|alarm| now.duration_since(alarm).ok());
+    let heard = station.sent.len();
+    station.wake(now)?;
+    let passes = station.sent[heard..].iter().filter(|it| it.text.ends_with(" passes.")).count();
+    assert_eq!(passes, lateness.iter().count());
+
+    if let (Some(lateness), Some(deadline)) = (lateness, station.alarm()?) {
+        let lost = if is_on_time(lateness, allowance) { lateness } else { Duration::ZERO };
+        assert!(deadline > now && deadline + lost >= now + allowance, "a turn was cut short");
+    }
+    Ok(())
+}
+
 /// Messages arrive before and after each deadline. Returns what the whole table heard.
 fn play_a_game(seed: u64, has_secrets: bool) -> Result<Vec<Message>> {
     let (mut dice, mut secret_dice) = (Dice(seed), Dice(!seed));
@@ -84,7 +104,7 @@ fn play_a_game(seed: u64, has_secrets: bool) -> Result<Vec<Message>> {
 
         now = next;
         if is_timer {
-            station.wake(now)?;
+            run_the_timer(&mut station, allowance, now)?;
             continue;
         }
 
@@ -110,6 +130,36 @@ fn a_message_counts_at_the_true_time_and_announces_no_pass() -> Result<()> {
 fn the_table_hears_the_same_with_and_without_secret_messages() -> Result<()> {
     for seed in 0..200 {
         assert!(play_a_game(seed, true)? == play_a_game(seed, false)?, "seed {seed}");
+    }
+    Ok(())
+}
+
+#[test]
+fn a_timer_that_is_on_time_keeps_every_round_as_an_exact_one_would() -> Result<()> {
+    for seed in 0..300 {
+        let mut dice = Dice(seed);
+        let (now, allowance) = (at(1, 0, 0), dice.allowance());
+        let mut station = new_game(&mut dice, 2 + seed % 11, allowance)?;
+        station.play(&card(0, "Blizzard", Target::Player(0)), now)?;
+        for _ in 0..dice.below(3) {
+            let turn = station.turn()?.unwrap();
+            station.respond(turn.id, &card(turn.seat, "Flare", Target::Player(0)), now)?;
+        }
+
+        let outage = Period { from: now, until: now };
+        let mut exact = Station::take_over(&station.save()?, outage, Backlog::default())?;
+        while exact.turn()?.is_some() {
+            for expected in exact.referee.outlook()? {
+                let turn = station.turn()?.unwrap();
+                let (seat, deadline) = (expected.seat, expected.deadline.unwrap());
+                assert_eq!((turn.seat, turn.deadline), (seat, Some(deadline)), "seed {seed}");
+
+                let mut choices = std::iter::repeat_with(|| dice.lateness());
+                station.wake(deadline + choices.find(|it| is_on_time(*it, allowance)).unwrap())?;
+                exact.wake(deadline)?;
+            }
+            assert_eq!(station.referee.pile()?, exact.referee.pile()?, "seed {seed}");
+        }
     }
     Ok(())
 }
