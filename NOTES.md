@@ -9,7 +9,7 @@ None.
 3. Only the player whose turn it is may respond. By seat, turns go round the table in order. By
    hours, a turn never goes to one player when another who has yet to pass would finish it sooner.
 4. My time runs only in my declared free hours, outside reported outages, and I get all of it
-   before my pass is announced.
+   before my pass is announced, less the five seconds at most that a timer on time was late by.
 5. Nobody can tell from what's announced, or when, whether I passed by hand, by instruction or by
    running out of time, or what I hold.
 6. I'm always asked, unless I've passed or my own instruction says to pass.
@@ -24,7 +24,7 @@ None.
 11. A new schedule leaves the turn in progress as it is, apart from its own player's deadline.
 12. An outage shows nobody how I passed, or whether I was asked.
 13. A date on a player's message never moves the small caller's clock.
-14. If nobody responds or takes a card back, no hours change and the caller is on time, the round
+14. If nobody responds or takes a card back, no hours change and the timer is on time, the round
     goes exactly as the outlook said.
 15. Neither the order nor the outlook shows anything of my instruction, or whether I've passed by
     hand.
@@ -44,8 +44,10 @@ None.
 - Likewise, a card may be taken back after the first turn's deadline, until that pass is announced.
 - A take-back with several faults is refused for the first of these: its date, its seat, an effect
   that isn't on the pile, another player's card, and being too late.
-- A turn begins when the one before it is announced to be over, and not at that one's deadline. So a
+- Unless the timer is on time, a turn begins when the one before it is announced to be over. So a
   caller that wakes late announces one pass, and the next player gets their whole allowance.
+- When a timer that's on time resolves a card, the round for the card below begins at the deadline
+  too, and its first player loses the same seconds.
 - Each turn has a fresh allowance. Unused time isn't saved up.
 - A player may change their hours in their own turn, which moves their deadline.
 - Nobody is skipped, and nobody can leave a game.

@@ -10,6 +10,9 @@ import ./ids
 import ./order { Order, count_passes, sits_before, soonest, yet_to_pass }
 import ./pile { Effect, EffectId, Pile, Play, Resolution, Seat }
 
+// The most that a timer can be late by and still be on time.
+const timer_grace = 5s
+
 // Names one turn, so that a message which is late or repeated can't be taken for another turn's.
 pub type TurnId = distinct Int
 
@@ -206,6 +209,12 @@ pub fn Game.outlook(self) -> List<ExpectedTurn> {
   }
 
   turns
+}
+
+pub fn Game.timer_time(self, now: Moment) -> Moment {
+  :waiting(Turn { deadline: some(deadline), .. }) = @status() else return now
+  is_on_time = now - deadline <= timer_grace and now - deadline < @allowance
+  if is_on_time { min(now, max(deadline, @changed_at)) } else { now }
 }
 
 fn Game.deadline(self, seat: Seat) -> Moment? {

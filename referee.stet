@@ -171,6 +171,11 @@ export fn Referee.outlook(self) -> List<ExpectedTurn> {
   @game.outlook()
 }
 
+// Returns the time to give `advance`, and a `resolve` that follows it, when a timer runs at `now`.
+// If it's late by five seconds at most, and by less than the allowance, that's the deadline or else
+// the game's latest change, so that the round keeps to the outlook. Everyone may see this.
+export fn Referee.timer_time(self, now: Moment) -> Moment { @game.timer_time(now) }
+
 // Returns the order of turns that's in force. Everyone may see this.
 export fn Referee.order(self) -> Order {
   claim result == @game.order

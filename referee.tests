@@ -177,3 +177,14 @@ test "saves from earlier builds are restored only if they have a checksum" {
   expect Referee.restore(from_hex(with_secrets)) fails NotASavedGame {}
   expect Referee.restore(from_hex("636172643a54cb63" + with_secrets)) == referee_with_secrets()
 }
+
+test "a timer is on time for five seconds, and for less than the allowance" {
+  (allowance, longest) = each((1h, 5s), (5s, 5s - 1us), (1s, 1s - 1us))
+  var referee = Referee.new([always_free(), always_free()], allowance, hour(0))
+  expect referee.timer_time(hour(1)) == hour(1)
+
+  _ = referee.play(Play { seat: ann, card: "Blizzard" }, hour(0))
+  deadline = hour(0) + allowance
+  expect referee.timer_time(deadline + each(0s, 1us, longest)) == deadline
+  for now in [deadline - 1us, deadline + longest + 1us] { expect referee.timer_time(now) == now }
+}

@@ -199,12 +199,21 @@ impl Station {
         Ok(self.turn()?.and_then(|turn| turn.deadline))
     }
 
-    /// Only the timer may call this, or a pass could show that a secret message had come. An alarm
-    /// that was missed takes effect now, so that the next player loses no time.
+    /// Only the timer may call this, or a pass could show that a secret message had come. If it's
+    /// on time, the next turn begins as the outlook said, and otherwise it begins now.
     pub fn wake(&mut self, time: SystemTime) -> Result<()> {
         self.set_clock(time);
-        if let Some(pass) = self.referee.advance(self.now)? {
+        let counts_at = self.referee.timer_time(self.now)?;
+        if let Some(pass) = self.referee.advance(counts_at)? {
             self.send(None, format!("{} passes.", name_of(pass.seat)));
+        }
+        if let Status::Ready(effect) = self.referee.status()? {
+            let resolution = self.referee.resolve(effect.id, &canceled_by(&effect), counts_at)?;
+            self.inbox.note_resolution(self.now)?;
+            self.send(None, format!("{} resolves.", effect.play.card));
+            for canceled in resolution.canceled {
+                self.send(None, format!("{} is canceled.", canceled.play.card));
+            }
         }
         self.carry_on()
     }
@@ -246,15 +255,6 @@ impl Station {
     }
 
     fn carry_on(&mut self) -> Result<()> {
-        if let Status::Ready(effect) = self.referee.status()? {
-            let resolution = self.referee.resolve(effect.id, &canceled_by(&effect), self.now)?;
-            self.inbox.note_resolution(self.now)?;
-            self.send(None, format!("{} resolves.", effect.play.card));
-            for canceled in resolution.canceled {
-                self.send(None, format!("{} is canceled.", canceled.play.card));
-            }
-        }
-
         let turn = self.turn()?;
         if let Some(turn) = turn.as_ref().filter(|_| turn != self.announced) {
             let name = name_of(turn.seat);
