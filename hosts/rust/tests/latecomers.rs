@@ -264,3 +264,30 @@ fn the_next_turn_never_begins_before_the_latest_change() -> Result<()> {
     assert_eq!(station.alarm()?, Some(at(0, 10, 0) + 3 * SECOND));
     Ok(())
 }
+
+fn rota_with_a_shift(seat: usize, from: SystemTime, until: SystemTime) -> Schedule {
+    Schedule { shifts: vec![Period { from, until }], ..rota(seat) }
+}
+
+#[test]
+fn a_schedule_that_crosses_with_a_pass_counts_and_an_older_one_does_not() -> Result<()> {
+    let (mut station, _) = blizzard(at(0, 9, 0))?;
+    station.sleep_until(at(0, 9, 31))?;
+    station.sent.clear();
+    station.set_schedule(ANN, &rota_with_a_shift(ANN, at(0, 9, 30), at(0, 12, 0)), at(0, 9, 29))?;
+
+    station.sleep_until(at(0, 9, 32))?;
+    assert!(station.set_schedule(ANN, &rota(ANN), at(0, 9, 10)).is_err());
+    assert_eq!(news(&mut station), ["day 0 09:31 to all: Ann has until day 1 08:29."]);
+    assert_eq!(station.alarm()?, Some(at(1, 8, 29)));
+    Ok(())
+}
+
+#[test]
+fn a_schedule_with_a_past_date_gives_back_no_time() -> Result<()> {
+    let (mut station, _) = blizzard(at(0, 9, 0))?;
+    station.sleep_until(at(0, 9, 29))?;
+    station.set_schedule(DI, &rota_with_a_shift(DI, at(0, 9, 0), at(0, 9, 29)), at(0, 9, 0))?;
+    assert_eq!(station.alarm()?, Some(at(0, 9, 30)));
+    Ok(())
+}
