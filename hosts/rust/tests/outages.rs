@@ -50,6 +50,19 @@ struct Stopwatch {
     now: SystemTime,
     /// The table has heard of a card, and of nothing but deadlines since.
     is_card_fresh: bool,
+    schedule_dates: Dates,
+}
+
+/// The date that each player's last message of one kind counts as having.
+struct Dates(Vec<SystemTime>);
+
+impl Dates {
+    /// Returns the nearest date to `wanted` that isn't too old, for a message that's about to go.
+    fn fair(&mut self, seat: usize, wanted: SystemTime, arrival: SystemTime) -> SystemTime {
+        let date = wanted.max(self.0[seat]);
+        self.0[seat] = date.min(arrival);
+        date
+    }
 }
 
 impl Stopwatch {
@@ -107,8 +120,14 @@ fn play_a_game(seed: u64, order: Order) -> Result<()> {
     let hours: Vec<Hours> = (0..players).map(|_| dice.hours()).collect();
     let schedules: Vec<Schedule> = hours.iter().map(Hours::schedule).collect();
     let mut now = at(3, 0, 0);
-    let mut watch =
-        Stopwatch { hours, seat: None, used: Duration::ZERO, now, is_card_fresh: false };
+    let mut watch = Stopwatch {
+        hours,
+        seat: None,
+        used: Duration::ZERO,
+        now,
+        is_card_fresh: false,
+        schedule_dates: Dates(vec![now; players as usize]),
+    };
     let mut station = Station::new(&schedules, ALLOWANCE, now)?;
     station.set_order(order, at(365, 0, 0))?;
 
@@ -157,8 +176,8 @@ fn take_a_step(
     let (earlier, later) = (now - dice.delay(), now + dice.delay());
     // No two steps give the same date, so no message is a repeat. post.rs sends those.
     let stamp = Duration::from_micros(step);
-    let ahead = now + dice.lead() + stamp;
-    let any_date = [earlier, ahead][dice.below(2) as usize];
+    let ahead = now + dice.lead();
+    let any_date = dice.pick(&[earlier, ahead]);
     let pile_is_low = station.referee.pile()?.len() < 3;
     let mut backlog = Backlog::default();
     match (dice.below(14), station.turn()?) {
@@ -170,11 +189,12 @@ fn take_a_step(
             return Ok(later);
         }
         (1, _) => {
-            let dates: Vec<_> = watch.hours.iter().map(|_| now + dice.lead()).collect();
+            let dates: Vec<_> = watch.hours.iter().map(|_| any_date + dice.lead()).collect();
             for _ in 0..=dice.below(3) {
                 let seat = dice.below(watch.hours.len() as u64) as usize;
                 watch.hours[seat] = dice.hours();
-                backlog.schedules.push((seat, watch.hours[seat].schedule(), dates[seat]));
+                let dated = watch.schedule_dates.fair(seat, dates[seat], later) + stamp;
+                backlog.schedules.push((seat, watch.hours[seat].schedule(), dated));
             }
             restart(station, watch, later, backlog)?;
             return Ok(later);
@@ -186,18 +206,19 @@ fn take_a_step(
             station.respond(turn.id, &card(turn.seat, "Flare", Target::Player(seat)), any_date)?;
         }
         (5 | 6, None) => {
-            backlog.plays.push((card(seat, "Blizzard", Target::Player(0)), ahead));
+            backlog.plays.push((card(seat, "Blizzard", Target::Player(0)), ahead + stamp));
             restart(station, watch, later, backlog)?;
             let deadline = station.alarm()?.expect("the schedules outlast the game");
             assert!(deadline >= later + ALLOWANCE, "the first turn was cut short");
             return Ok(later);
         }
         (7, None) => {
-            station.play(&card(seat, "Blizzard", Target::Player(0)), ahead)?;
+            station.play(&card(seat, "Blizzard", Target::Player(0)), ahead + stamp)?;
         }
         (8, _) => {
             watch.hours[seat] = dice.hours();
-            station.set_schedule(seat, &watch.hours[seat].schedule(), ahead)?;
+            let dated = watch.schedule_dates.fair(seat, any_date, now) + stamp;
+            station.set_schedule(seat, &watch.hours[seat].schedule(), dated)?;
         }
         (9, Some(turn)) if watch.is_card_fresh => {
             station.take_back(turn.effect.play.seat, turn.effect.id, any_date)?;

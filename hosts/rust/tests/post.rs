@@ -13,6 +13,7 @@ const PLAYERS: usize = 3;
 #[derive(Clone, Debug, PartialEq)]
 enum Contents {
     Play(Play),
+    Schedule(Schedule),
 }
 
 #[derive(Clone, Debug, PartialEq)]
@@ -26,30 +27,46 @@ struct Letter {
 struct Clerk {
     handled: Vec<Letter>,
     cards_on_pile: usize,
+    is_card_fresh: bool,
     /// When the table last heard that a card was played or resolved.
     latest_card: Option<SystemTime>,
+    /// The date that each player's last accepted schedule counts as having.
+    schedule_dates: [Option<SystemTime>; PLAYERS],
 }
 
 impl Clerk {
-    fn accepts(&mut self, letter: &Letter) -> bool {
+    fn accepts(&mut self, letter: &Letter, now: SystemTime) -> bool {
         let is_repeat = self.handled.contains(letter);
         self.handled.push(letter.clone());
-        match letter.contents {
+        let last = match letter.contents {
             Contents::Play(_) => {
-                !is_repeat && self.cards_on_pile == 0 && Some(letter.dated) >= self.latest_card
+                return !is_repeat
+                    && self.cards_on_pile == 0
+                    && Some(letter.dated) >= self.latest_card
             }
+            Contents::Schedule(_) => &mut self.schedule_dates[letter.seat],
+        };
+        let date = Some(letter.dated.min(now));
+        let is_accepted = !is_repeat && date >= *last;
+        if is_accepted {
+            *last = date;
         }
+        is_accepted
     }
 
     fn hear(&mut self, message: &Message) {
         if message.text.contains(" plays ") || message.text.contains(" responds ") {
             self.cards_on_pile += 1;
+            self.is_card_fresh = true;
             self.latest_card = Some(message.at);
         } else if message.text.ends_with(" resolves.") {
             self.cards_on_pile -= 1;
             self.latest_card = Some(message.at);
         } else if message.text.contains(" takes back ") {
             self.cards_on_pile -= 1;
+            self.is_card_fresh = false;
+        } else if message.text.ends_with(" passes.") {
+            self.is_card_fresh = false;
         }
     }
 }
@@ -78,7 +95,10 @@ impl Table {
         let (gap, scale) = (self.gap(), self.dice.pick(&[1, 1, 1, 30, 1_000_000_000]));
         let dated = self.dice.pick(&[self.now - gap * scale, self.now + gap * scale]);
         let name = self.dice.pick(&["Blizzard", "Aurora"]);
-        let contents = Contents::Play(card(seat, name, Target::Player(self.dice.pick(&[0, 1]))));
+        let contents = match self.dice.below(2) {
+            0 => Contents::Play(card(seat, name, Target::Player(self.dice.pick(&[0, 1])))),
+            _ => Contents::Schedule(Schedule::with_defaults(daily(self.dice.below(2), 24, 10))),
+        };
         Letter { seat, contents, dated }
     }
 
@@ -87,8 +107,16 @@ impl Table {
         let before = self.station.referee.save()?;
         let is_accepted = match &letter.contents {
             Contents::Play(play) => self.station.play(play, letter.dated).is_ok(),
+            Contents::Schedule(schedule) => {
+                self.station.set_schedule(letter.seat, schedule, letter.dated).is_ok()
+            }
         };
-        assert_eq!(is_accepted, self.clerk.accepts(&letter), "seed {}: {letter:?}", self.seed);
+        assert_eq!(
+            is_accepted,
+            self.clerk.accepts(&letter, self.now),
+            "seed {}: {letter:?}",
+            self.seed
+        );
         if !is_accepted {
             assert_eq!(self.station.sent, [], "seed {}", self.seed);
             assert_eq!(self.station.referee.save()?, before, "seed {}", self.seed);
@@ -104,47 +132,66 @@ impl Table {
         if let Some(turn) = self.station.turn()?.filter(|_| self.dice.below(2) == 0) {
             backlog.take_backs.push((turn.effect.play.seat, turn.effect.id));
         }
-        let letters: Vec<Letter> = (0..self.dice.below(5)).map(|_| self.letter()).collect();
-        for letter in &letters {
-            match &letter.contents {
-                Contents::Play(play) => backlog.plays.push((play.clone(), letter.dated)),
+        let (mut plays, mut schedules) = (Vec::new(), Vec::new());
+        for _ in 0..self.dice.below(8) {
+            let letter = self.letter();
+            match letter.contents.clone() {
+                Contents::Play(play) => {
+                    backlog.plays.push((play.clone(), letter.dated));
+                    plays.push((play, letter));
+                }
+                Contents::Schedule(schedule) => {
+                    backlog.schedules.push((letter.seat, schedule, letter.dated));
+                    schedules.push(letter);
+                }
             }
         }
 
-        let take_backs = backlog.take_backs.len();
+        let take_back = backlog.take_backs.first().copied();
         self.station = Station::take_over(&self.station.save()?, outage, backlog)?;
         let mut answers = self.station.sent.drain(..).filter(|message| {
             ["refused", " plays ", " takes back "].iter().any(|it| message.text.contains(it))
         });
-        answers.by_ref().take(take_backs).for_each(|answer| self.clerk.hear(&answer));
-        for letter in &letters {
-            let answer = answers.next().expect("an answer to each play");
-            let (to, text) = match (&letter.contents, self.clerk.accepts(letter)) {
-                (Contents::Play(play), true) => {
-                    (None, format!("{} plays {}.", name_of(play.seat), play.card))
-                }
-                (_, false) => (Some(letter.seat), "Your message was refused".into()),
-            };
-            let is_right = answer.to == to && answer.text.starts_with(&text);
-            assert!(is_right, "seed {}: {letter:?} got {answer:?}", self.seed);
-            self.clerk.hear(&answer);
+        let mut expect = |to: Option<usize>, text: &str| {
+            let answer = answers.next().filter(|it| it.to == to && it.text.contains(text));
+            answer.unwrap_or_else(|| panic!("seed {}: {to:?} should hear {text:?}", self.seed))
+        };
+
+        schedules.sort_by_key(|letter| letter.dated.min(self.now));
+        for letter in &schedules {
+            if !self.clerk.accepts(letter, self.now) {
+                expect(Some(letter.seat), "refused");
+            }
+        }
+        match take_back {
+            Some((_, _)) if self.clerk.is_card_fresh => {
+                self.clerk.hear(&expect(None, " takes back "))
+            }
+            Some((seat, _)) => _ = expect(Some(seat), "refused"),
+            None => {}
+        }
+        for (play, letter) in &plays {
+            if self.clerk.accepts(letter, self.now) {
+                let text = format!("{} plays {}.", name_of(play.seat), play.card);
+                self.clerk.hear(&expect(None, &text));
+            } else {
+                expect(Some(letter.seat), "refused");
+            }
         }
         assert_eq!(answers.next(), None, "seed {}", self.seed);
         Ok(())
     }
 
     fn take_a_step(&mut self) -> Result<()> {
-        let is_fresh = self.clerk.cards_on_pile == 1 && self.station.referee.passed()?.is_empty();
         match (self.dice.below(12), self.station.turn()?) {
             (0..=4, _) => self.deliver()?,
             (5, _) => self.restart()?,
-            (6, Some(turn)) if is_fresh => {
+            (6, Some(turn)) if self.clerk.cards_on_pile == 1 => {
                 let response = card(turn.seat, "Tailwind", Target::Effect(turn.effect.id));
                 self.station.respond(turn.id, &response, self.now)?;
             }
-            (7 | 8, Some(turn)) => {
-                // It may be too late, and the clerk goes by what the table hears.
-                _ = self.station.take_back(turn.effect.play.seat, turn.effect.id, self.now);
+            (7 | 8, Some(turn)) if self.clerk.is_card_fresh => {
+                self.station.take_back(turn.effect.play.seat, turn.effect.id, self.now)?;
             }
             _ => {
                 let gap = self.gap();
@@ -166,8 +213,9 @@ fn a_message_counts_exactly_when_the_clerk_says_so() -> Result<()> {
         station.set_order([Order::BySeat, Order::ByHours][seed as usize % 2], now)?;
         station.sent.clear();
 
-        let mut table = Table { seed, dice: Dice(seed), station, clerk: Clerk::default(), now };
-        (0..200).try_for_each(|_| table.take_a_step())?;
+        let clerk = Clerk { schedule_dates: [Some(now); PLAYERS], ..Clerk::default() };
+        let mut table = Table { seed, dice: Dice(seed), station, clerk, now };
+        (0..300).try_for_each(|_| table.take_a_step())?;
     }
     Ok(())
 }
