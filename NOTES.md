@@ -31,7 +31,7 @@ None.
 16. Nobody but me can take back my card.
 17. A card that's been taken back never resolves, and every other card stays on the pile, in its
     place.
-18. In the small caller, a play that arrives twice counts once at most.
+18. In the small caller, a play or a schedule that arrives twice counts once at most.
 19. Only the timer or the end of an outage announces a pass, so nobody can tell that my secret
     message came.
 
@@ -69,8 +69,12 @@ None.
 - An outage may have begun at any time, and may be reported on an empty pile.
 - When the small caller takes over a game, it tells the sender of a waiting report that's refused,
   and carries on. It accepts a waiting choice of order unless that's dated before the saved game's
-  latest change. Those are taken oldest first, and before any waiting play. A schedule or a choice
-  of order from during the outage that only turns up afterward is refused.
+  latest change. Those are taken oldest first, and before any waiting play. One from during the
+  outage that only turns up afterward is refused.
+- Schedules that waited out an outage are taken oldest first, so none is refused for having arrived
+  behind a newer one.
+- A schedule changes the game when it arrives, so a choice of order that's dated before then is
+  refused.
 - Take-backs that waited out an outage are handled in the order that they arrived. Waiting choices
   of order come before them, and so are refused even if a take-back then empties the pile.
 - A card was played or resolved when the table heard so, whatever the date on its message. So if a

@@ -8,7 +8,8 @@ import bytes { Bytes }
 
 import ./checksum
 import ./game { Refusal }
-import ./pile { Play }
+import ./hours { Schedule }
+import ./pile { Play, Seat }
 import ./referee { NotASavedGame, Referee }
 
 // The date on a message, in microseconds since 1970. A wrong clock can give one that's too far off
@@ -16,19 +17,20 @@ import ./referee { NotASavedGame, Referee }
 pub type Date = i128
 
 // What a player sent, and who they are.
-pub type Contents = play(Play)
+pub type Contents = play(Play) | schedule(Seat, Schedule)
 
 // Two messages are the same if they have the same player, contents and date.
 pub data Message { contents: Contents, dated: Date }
 
 // Why a message was kept from the referee.
-pub type Stale = repeat | before_latest_card | unrecorded
+pub type Stale = repeat | before_latest_card | before_last_accepted | unrecorded
 
 Stale is Shown {
   fn text(self) -> Text {
     match self {
       :repeat => "that's a repeat of an earlier message"
       :before_latest_card => "that's dated before the latest card was played or resolved"
+      :before_last_accepted => "that's dated before the one that's in force"
       :unrecorded => "that's dated before messages were kept, so it may be a repeat"
     }
   }
@@ -55,14 +57,18 @@ fn Log.close_before(edit self, date: Date) {
 
 // The messages of one game.
 pub type Inbox {
+  // The first schedules date from then.
+  began: Moment,
   // If the game was taken over from a save that had no inbox, this is that save's latest change.
   unrecorded_until: Moment? = none,
   plays: Log = Log {},
+  schedules: Map<Seat, Log> = Map(),
 }
 
 Inbox is Bytes
 
-export fn Inbox.new() -> Inbox { Inbox {} }
+// Makes the inbox for a game that begins now.
+export fn Inbox.new(now: Moment) -> Inbox { Inbox { began: now } }
 
 // Reports a message to the referee at `now`, unless it's stale. If either refuses it, the referee
 // stays as it was, and any copy that comes later is a repeat.
@@ -70,11 +76,19 @@ export fn Inbox.deliver(edit self, edit referee: Referee, message: Message, now:
     fails Stale | Refusal {
   if @unrecorded_until is some(end) and message.dated <= end.micros() { fail Stale.unrecorded }
 
+  // Otherwise a date that's far ahead would shut out all of its player's later messages.
+  sent = min(message.dated, now.micros())
   match message.contents {
     :play(play) => {
       @plays.admit(message, message.dated, :before_latest_card)
       _ = referee.play(play, now)
       @plays.close_before(now.micros())
+    }
+    :schedule(seat, schedule) => {
+      edit log = @schedules.get_or_insert(seat, Log { earliest: @began.micros() })
+      log.admit(message, sent, :before_last_accepted)
+      referee.set_schedule(seat, schedule, now)
+      log.close_before(sent)
     }
   }
 }
@@ -100,5 +114,5 @@ export fn restore_game(saved: [u8]) -> (Referee, Inbox) fails NotASavedGame {
   if bytes.try_decode<SavedGame>(contents) is some(game) { return (game.referee, game.inbox) }
 
   referee = Referee.restore(saved)
-  (referee, Inbox { unrecorded_until: referee.last_changed() })
+  (referee, Inbox { began: referee.last_changed(), unrecorded_until: referee.last_changed() })
 }

@@ -8,7 +8,7 @@ fn play_of(card: Str, dated: Moment) -> Message {
 }
 
 test "a copy of a play is a repeat, whether the first was accepted or refused" {
-  var referee = new_referee(), inbox = Inbox.new()
+  var referee = new_referee(), inbox = Inbox.new(hour(0))
   (accepted, refused) = (play_of("Blizzard", hour(9)), play_of("Flare", hour(1)))
   inbox.deliver(edit referee, accepted, hour(1))
   expect inbox.deliver(edit referee, refused, hour(1)) fails Refusal.pile_in_use
@@ -19,7 +19,7 @@ test "a copy of a play is a repeat, whether the first was accepted or refused" {
 }
 
 test "a play with another player, card or date is a new message" {
-  var referee = new_referee(), inbox = Inbox.new()
+  var referee = new_referee(), inbox = Inbox.new(hour(0))
   first = play_of("Blizzard", hour(1))
   inbox.deliver(edit referee, first, hour(1))
   _ = referee.take_back(ann, EffectId(1), hour(2))
@@ -31,7 +31,7 @@ test "a play with another player, card or date is a new message" {
 }
 
 test "a play is only too old if it's dated before the latest card was played or resolved" {
-  var referee = new_referee(), inbox = Inbox.new()
+  var referee = new_referee(), inbox = Inbox.new(hour(0))
   inbox.deliver(edit referee, play_of("Blizzard", hour(-5)), hour(1))
   _ = referee.take_back(ann, EffectId(1), hour(2))
   latest = each(hour(1), hour(3))
@@ -43,7 +43,7 @@ test "a play is only too old if it's dated before the latest card was played or 
 }
 
 test "a play that has been forgotten stays refused, even if the clock goes back" {
-  var referee = new_referee(), inbox = Inbox.new()
+  var referee = new_referee(), inbox = Inbox.new(hour(0))
   blizzard = play_of("Blizzard", hour(1))
   inbox.deliver(edit referee, blizzard, hour(1))
   _ = referee.take_back(ann, EffectId(1), hour(1))
@@ -55,7 +55,7 @@ test "a play that has been forgotten stays refused, even if the clock goes back"
 }
 
 test "a restart keeps the messages, and doesn't make an old date too old" {
-  var referee = new_referee(), inbox = Inbox.new()
+  var referee = new_referee(), inbox = Inbox.new(hour(0))
   blizzard = play_of("Blizzard", hour(1))
   inbox.deliver(edit referee, blizzard, hour(1))
   _ = referee.take_back(ann, EffectId(1), hour(2))
@@ -75,7 +75,7 @@ test "after a referee's own save, nothing counts that's dated up to its latest c
 }
 
 test "a damaged save is refused, with or without an inbox" {
-  saved = each(save_game(new_referee(), Inbox.new()), new_referee().save())
+  saved = each(save_game(new_referee(), Inbox.new(hour(0))), new_referee().save())
   expect restore_game(saved + [0]) fails NotASavedGame {}
   for at, byte in saved {
     expect restore_game(saved[..at]) fails NotASavedGame {}
@@ -88,5 +88,33 @@ test "a damaged save is refused, with or without an inbox" {
 }
 
 test "a referee can't be restored by itself from a save that has an inbox" {
-  expect Referee.restore(save_game(new_referee(), Inbox.new())) fails NotASavedGame {}
+  expect Referee.restore(save_game(new_referee(), Inbox.new(hour(0)))) fails NotASavedGame {}
+}
+
+fn schedule_of(seat: Seat, dated: Moment) -> Message {
+  Message { contents: :schedule(seat, always_free()), dated: dated.micros() }
+}
+
+test "a schedule is too old before the game's start, or its own player's last one" {
+  var referee = new_referee(), inbox = Inbox.new(hour(0))
+  early = schedule_of(ann, hour(0) - 1us)
+  expect inbox.deliver(edit referee, early, hour(3)) fails Stale.before_last_accepted
+
+  inbox.deliver(edit referee, schedule_of(ann, hour(2)), hour(3))
+  older = schedule_of(ann, hour(2) - 1us)
+  expect inbox.deliver(edit referee, older, hour(3)) fails Stale.before_last_accepted
+  inbox.deliver(edit referee, schedule_of(bob, hour(0)), hour(3))
+  expect referee.last_changed() == hour(3)
+}
+
+test "only a player's latest schedule is kept, along with any whose date is still to come" {
+  var referee = new_referee(), inbox = Inbox.new(hour(0))
+  ahead = schedule_of(ann, hour(900))
+  inbox.deliver(edit referee, ahead, hour(1))
+  for n in 1..=100 {
+    inbox.deliver(edit referee, schedule_of(ann, hour(n)), hour(n))
+  }
+
+  expect inbox.schedules.get(ann)?.handled == Set.of([ahead, schedule_of(ann, hour(100))])
+  expect inbox.deliver(edit referee, ahead, hour(each(100, 901))) fails Stale.repeat
 }

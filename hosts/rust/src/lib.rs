@@ -50,7 +50,7 @@ impl Station {
     /// Starts a game. A saved one has to be taken over, so that its outage can't be left out.
     pub fn new(schedules: &[Schedule], allowance: Duration, now: SystemTime) -> Result<Station> {
         let referee = Referee::new(schedules, allowance.into(), now)?;
-        Ok(Station::running(referee, Inbox::new()?, now))
+        Ok(Station::running(referee, Inbox::new(now)?, now))
     }
 
     /// Takes over a saved game at the end of an outage, and tells everyone where it stands.
@@ -65,13 +65,13 @@ impl Station {
             station.tell_if_refused(*seat, outcome)
         });
 
-        // These go straight to the referee, since no deadline is right until it has had the outage.
+        // No deadline is right until the outage and all the schedules are in, so none is announced.
+        station.referee.report_outage(&outage)?;
         backlog.schedules.sort_by_key(|(_, _, dated)| now.min(*dated));
         for (seat, schedule, dated) in backlog.schedules {
-            let outcome = station.referee.set_schedule(seat, &schedule, now.min(dated));
+            let outcome = station.deliver(Contents::Schedule(seat, schedule), dated);
             station.tell_if_refused(seat, outcome);
         }
-        station.referee.report_outage(&outage)?;
 
         backlog.orders.sort_by_key(|(_, _, dated)| now.min(*dated));
         for (seat, order, _) in backlog.orders {
@@ -134,18 +134,18 @@ impl Station {
         self.carry_on()
     }
 
-    /// A schedule begins no turn, so it keeps a past date, and a stale one can't replace a newer.
+    /// A schedule takes effect now. Its date only says whether it's older than the one in force.
     pub fn set_schedule(
         &mut self,
         seat: usize,
         schedule: &Schedule,
         dated: SystemTime,
     ) -> Result<()> {
-        self.referee.set_schedule(seat, schedule, self.now.min(dated))?;
+        self.deliver(Contents::Schedule(seat, schedule.clone()), dated)?;
         self.carry_on()
     }
 
-    /// A choice of order keeps a past date too, for the same reasons.
+    /// A choice of order begins no turn, so it keeps a past date, and a stale one is refused.
     pub fn set_order(&mut self, order: Order, dated: SystemTime) -> Result<()> {
         let before = self.referee.order()?;
         self.referee.set_order(order, self.now.min(dated))?;

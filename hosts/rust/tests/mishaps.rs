@@ -133,7 +133,7 @@ fn a_waiting_response_beats_a_pass_that_is_due_and_bad_reports_hold_nothing_up()
         news(&mut power_cut(&before, at(0, 9, 30), backlog)?),
         [
             "day 0 11:00 to Ann: Your message was refused: \
-                that time is before the game's latest change.",
+                that's dated before the one that's in force.",
             "day 0 11:00 to all: Bob responds with Flare.",
             "day 0 11:00 to all: Cy has until day 0 11:30.",
             "day 0 11:00 to Cy: Will you respond to Flare?",

@@ -174,8 +174,8 @@ fn take_a_step(
 ) -> Result<SystemTime> {
     let seat = dice.below(watch.hours.len() as u64) as usize;
     let (earlier, later) = (now - dice.delay(), now + dice.delay());
-    // No two steps give the same date, so no message is a repeat. post.rs sends those.
-    let stamp = Duration::from_micros(step);
+    // No two messages have the same date, so none is a repeat. post.rs sends those.
+    let stamp = Duration::from_millis(step);
     let ahead = now + dice.lead();
     let any_date = dice.pick(&[earlier, ahead]);
     let pile_is_low = station.referee.pile()?.len() < 3;
@@ -190,10 +190,12 @@ fn take_a_step(
         }
         (1, _) => {
             let dates: Vec<_> = watch.hours.iter().map(|_| any_date + dice.lead()).collect();
-            for _ in 0..=dice.below(3) {
+            for nth in 0..=dice.below(3) {
                 let seat = dice.below(watch.hours.len() as u64) as usize;
                 watch.hours[seat] = dice.hours();
-                let dated = watch.schedule_dates.fair(seat, dates[seat], later) + stamp;
+                let dated = watch.schedule_dates.fair(seat, dates[seat], later)
+                    + stamp
+                    + Duration::from_micros(nth);
                 backlog.schedules.push((seat, watch.hours[seat].schedule(), dated));
             }
             restart(station, watch, later, backlog)?;

@@ -103,13 +103,13 @@ fn a_response_that_waited_out_an_outage_costs_the_next_player_no_time() -> Resul
 }
 
 #[test]
-fn a_shift_that_was_held_up_by_an_outage_counts_from_when_it_was_sent() -> Result<()> {
+fn a_shift_that_was_held_up_by_an_outage_gives_back_no_time_that_had_run() -> Result<()> {
     let shifts = vec![Period { from: at(1, 14, 10), until: at(3, 0, 0) }];
     let schedules = vec![(BOB, Schedule { free: daily(14, 17, 7), shifts }, at(1, 14, 10))];
     let mut station =
         after_a_power_cut(at(1, 14, 20), Backlog { schedules, ..Backlog::default() })?;
     station.sleep_until(at(3, 13, 0))?;
-    assert_eq!(station.alarm()?, Some(at(3, 14, 20)));
+    assert_eq!(station.alarm()?, Some(at(3, 14, 10)));
     Ok(())
 }
 
@@ -119,7 +119,7 @@ fn a_schedule_that_was_held_up_does_not_replace_a_newer_one() -> Result<()> {
     station.sleep_until(at(1, 10, 0))?;
     station.set_schedule(BOB, &Schedule::with_defaults(daily(18, 20, 7)), at(1, 10, 0))?;
     let error = station.set_schedule(BOB, &schedules()[BOB], at(1, 9, 0)).unwrap_err();
-    assert_eq!(error.to_string(), "that time is before the game's latest change");
+    assert_eq!(error.to_string(), "that's dated before the one that's in force");
     assert_eq!(station.alarm()?, Some(at(1, 18, 30)));
     Ok(())
 }
