@@ -291,3 +291,57 @@ fn a_schedule_with_a_past_date_gives_back_no_time() -> Result<()> {
     assert_eq!(station.alarm()?, Some(at(0, 9, 30)));
     Ok(())
 }
+
+#[test]
+fn an_old_or_repeated_instruction_does_not_replace_a_newer_one() -> Result<()> {
+    let (ask, pass) = (Instruction::AlwaysAsk, Instruction::PassUnless(vec![]));
+    let (mut before, _) = blizzard(at(0, 9, 0))?;
+    before.set_instruction(ANN, &ask, at(0, 9, 0))?;
+    let mut station = power_cut(&before, at(0, 9, 5), at(0, 9, 10), Backlog::default())?;
+    station.sent.clear();
+
+    for (minute, seat, instruction, dated, is_accepted) in [
+        (15, ANN, &pass, at(0, 8, 0), false),
+        (16, CY, &pass, at(365, 0, 0), true),
+        (20, CY, &ask, at(0, 9, 20), true),
+        (25, CY, &pass, at(365, 0, 0), false),
+    ] {
+        station.set_clock(at(0, 9, minute));
+        let outcome = station.set_instruction(seat, instruction, dated);
+        assert_eq!(outcome.is_ok(), is_accepted, "at 09:{minute}");
+    }
+
+    station.sleep_until(at(0, 10, 5))?;
+    assert_eq!(
+        news(&mut station),
+        [
+            "day 0 09:35 to all: Seat 3 passes.",
+            "day 0 09:35 to all: Ann has until day 0 10:05.",
+            "day 0 09:35 to Ann: Will you respond to Blizzard?",
+            "day 0 10:05 to all: Ann passes.",
+            "day 0 10:05 to all: Cy has until day 0 16:30.",
+            "day 0 10:05 to Cy: Will you respond to Blizzard?",
+        ]
+    );
+    Ok(())
+}
+
+#[test]
+fn an_earlier_builds_save_lets_in_no_schedule_or_instruction_up_to_its_latest_change() -> Result<()>
+{
+    let (latest, tick) = (at(0, 9, 0), Duration::from_micros(1));
+    for until in [latest, at(0, 11, 0)] {
+        let outage = Period { from: latest, until };
+        let first = Station::take_over(EARLIER_SAVE, outage, Backlog::default())?;
+        let second = power_cut(&first, until, until, Backlog::default())?;
+        for mut station in [first, second] {
+            for (dated, counts) in [(latest - tick, false), (latest, false), (latest + tick, true)]
+            {
+                assert_eq!(station.set_schedule(CY, &rota(CY), dated).is_ok(), counts);
+                let outcome = station.set_instruction(CY, &Instruction::AlwaysAsk, dated);
+                assert_eq!(outcome.is_ok(), counts);
+            }
+        }
+    }
+    Ok(())
+}
