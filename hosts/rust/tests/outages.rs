@@ -51,6 +51,7 @@ struct Stopwatch {
     /// The table has heard of a card, and of nothing but deadlines since.
     is_card_fresh: bool,
     schedule_dates: Dates,
+    instruction_dates: Dates,
 }
 
 /// The date that each player's last message of one kind counts as having.
@@ -127,6 +128,7 @@ fn play_a_game(seed: u64, order: Order) -> Result<()> {
         now,
         is_card_fresh: false,
         schedule_dates: Dates(vec![now; players as usize]),
+        instruction_dates: Dates(vec![UNIX_EPOCH; players as usize]),
     };
     let mut station = Station::new(&schedules, ALLOWANCE, now)?;
     station.set_order(order, at(365, 0, 0))?;
@@ -202,8 +204,11 @@ fn take_a_step(
             return Ok(later);
         }
         (2, _) => station.wake(earlier)?,
-        (3, _) => station.set_instruction(seat, &Instruction::PassUnless(vec![]), any_date)?,
-        (4, _) => station.set_instruction(seat, &Instruction::AlwaysAsk, any_date)?,
+        (3 | 4, _) => {
+            let instruction = dice.pick(&[Instruction::PassUnless(vec![]), Instruction::AlwaysAsk]);
+            let dated = watch.instruction_dates.fair(seat, any_date, now) + stamp;
+            station.set_instruction(seat, &instruction, dated)?;
+        }
         (5, Some(turn)) if pile_is_low => {
             station.respond(turn.id, &card(turn.seat, "Flare", Target::Player(seat)), any_date)?;
         }

@@ -6,7 +6,7 @@ use std::time::{Duration, SystemTime};
 
 use dice::Dice;
 use station::{at, card, daily, name_of, Backlog, Message, Result, Station};
-use stet_referee::{Order, Period, Play, Schedule, Target};
+use stet_referee::{Instruction, Order, Period, Play, Schedule, Target};
 
 const PLAYERS: usize = 3;
 
@@ -14,6 +14,7 @@ const PLAYERS: usize = 3;
 enum Contents {
     Play(Play),
     Schedule(Schedule),
+    Instruction(Instruction),
 }
 
 #[derive(Clone, Debug, PartialEq)]
@@ -30,8 +31,10 @@ struct Clerk {
     is_card_fresh: bool,
     /// When the table last heard that a card was played or resolved.
     latest_card: Option<SystemTime>,
-    /// The date that each player's last accepted schedule counts as having.
+    /// The date that each player's last accepted schedule or instruction counts as having.
     schedule_dates: [Option<SystemTime>; PLAYERS],
+    instruction_dates: [Option<SystemTime>; PLAYERS],
+    always_passes: [bool; PLAYERS],
 }
 
 impl Clerk {
@@ -45,11 +48,15 @@ impl Clerk {
                     && Some(letter.dated) >= self.latest_card
             }
             Contents::Schedule(_) => &mut self.schedule_dates[letter.seat],
+            Contents::Instruction(_) => &mut self.instruction_dates[letter.seat],
         };
         let date = Some(letter.dated.min(now));
         let is_accepted = !is_repeat && date >= *last;
         if is_accepted {
             *last = date;
+            if let Contents::Instruction(instruction) = &letter.contents {
+                self.always_passes[letter.seat] = *instruction != Instruction::AlwaysAsk;
+            }
         }
         is_accepted
     }
@@ -95,8 +102,11 @@ impl Table {
         let (gap, scale) = (self.gap(), self.dice.pick(&[1, 1, 1, 30, 1_000_000_000]));
         let dated = self.dice.pick(&[self.now - gap * scale, self.now + gap * scale]);
         let name = self.dice.pick(&["Blizzard", "Aurora"]);
-        let contents = match self.dice.below(2) {
-            0 => Contents::Play(card(seat, name, Target::Player(self.dice.pick(&[0, 1])))),
+        let contents = match self.dice.below(4) {
+            0 => Contents::Instruction(
+                self.dice.pick(&[Instruction::AlwaysAsk, Instruction::PassUnless(vec![])]),
+            ),
+            1 | 2 => Contents::Play(card(seat, name, Target::Player(self.dice.pick(&[0, 1])))),
             _ => Contents::Schedule(Schedule::with_defaults(daily(self.dice.below(2), 24, 10))),
         };
         Letter { seat, contents, dated }
@@ -109,6 +119,9 @@ impl Table {
             Contents::Play(play) => self.station.play(play, letter.dated).is_ok(),
             Contents::Schedule(schedule) => {
                 self.station.set_schedule(letter.seat, schedule, letter.dated).is_ok()
+            }
+            Contents::Instruction(instruction) => {
+                self.station.set_instruction(letter.seat, instruction, letter.dated).is_ok()
             }
         };
         assert_eq!(
@@ -144,6 +157,8 @@ impl Table {
                     backlog.schedules.push((letter.seat, schedule, letter.dated));
                     schedules.push(letter);
                 }
+                // A backlog has none of these, since they're handed over afterward.
+                Contents::Instruction(_) => {}
             }
         }
 
@@ -200,6 +215,9 @@ impl Table {
             }
         }
         self.station.sent.drain(..).for_each(|message| self.clerk.hear(&message));
+
+        let asked = self.station.turn()?.filter(|turn| !self.clerk.always_passes[turn.seat]);
+        assert_eq!(self.station.referee.question()?, asked, "seed {}", self.seed);
         Ok(())
     }
 }
