@@ -31,7 +31,7 @@ None.
 16. Nobody but me can take back my card.
 17. A card that's been taken back never resolves, and every other card stays on the pile, in its
     place.
-18. In the small caller, a play or a schedule that arrives twice counts once at most.
+18. In the small caller, a play, schedule or instruction that arrives twice counts once at most.
 19. Only the timer or the end of an outage announces a pass, so nobody can tell that my secret
     message came.
 

@@ -9,6 +9,7 @@ import bytes { Bytes }
 import ./checksum
 import ./game { Refusal }
 import ./hours { Schedule }
+import ./instructions { Instruction }
 import ./pile { Play, Seat }
 import ./referee { NotASavedGame, Referee }
 
@@ -17,7 +18,7 @@ import ./referee { NotASavedGame, Referee }
 pub type Date = i128
 
 // What a player sent, and who they are.
-pub type Contents = play(Play) | schedule(Seat, Schedule)
+pub type Contents = play(Play) | schedule(Seat, Schedule) | instruction(Seat, Instruction)
 
 // Two messages are the same if they have the same player, contents and date.
 pub data Message { contents: Contents, dated: Date }
@@ -63,6 +64,8 @@ pub type Inbox {
   unrecorded_until: Moment? = none,
   plays: Log = Log {},
   schedules: Map<Seat, Log> = Map(),
+  // These are secret, so they mustn't decide what happens to any other message.
+  instructions: Map<Seat, Log> = Map(),
 }
 
 Inbox is Bytes
@@ -88,6 +91,12 @@ export fn Inbox.deliver(edit self, edit referee: Referee, message: Message, now:
       edit log = @schedules.get_or_insert(seat, Log { earliest: @began.micros() })
       log.admit(message, sent, :before_last_accepted)
       referee.set_schedule(seat, schedule, now)
+      log.close_before(sent)
+    }
+    :instruction(seat, instruction) => {
+      edit log = @instructions.get_or_insert(seat, Log {})
+      log.admit(message, sent, :before_last_accepted)
+      referee.set_instruction(seat, instruction)
       log.close_before(sent)
     }
   }

@@ -118,3 +118,20 @@ test "only a player's latest schedule is kept, along with any whose date is stil
   expect inbox.schedules.get(ann)?.handled == Set.of([ahead, schedule_of(ann, hour(100))])
   expect inbox.deliver(edit referee, ahead, hour(each(100, 901))) fails Stale.repeat
 }
+
+fn instruction_of(instruction: Instruction, dated: Moment) -> Message {
+  Message { contents: :instruction(ann, instruction), dated: dated.micros() }
+}
+
+test "an instruction is only too old before the last one that was accepted" {
+  var referee = new_referee(), inbox = Inbox.new(hour(0))
+  inbox.deliver(edit referee, schedule_of(ann, hour(3)), hour(3))
+  inbox.deliver(edit referee, instruction_of(:always_ask, hour(-5)), hour(3))
+  about_a_stranger = instruction_of(:pass_unless([:played_by(7)]), hour(3))
+  expect inbox.deliver(edit referee, about_a_stranger, hour(3)) fails Refusal.no_such_seat(7)
+
+  inbox.deliver(edit referee, instruction_of(:pass_unless([]), hour(2)), hour(3))
+  older = instruction_of(:always_ask, hour(2) - 1us)
+  expect inbox.deliver(edit referee, older, hour(3)) fails Stale.before_last_accepted
+  inbox.deliver(edit referee, instruction_of(:always_ask, hour(2)), hour(3))
+}

@@ -181,9 +181,9 @@ impl Station {
         &mut self,
         seat: usize,
         instruction: &Instruction,
-        _dated: SystemTime,
+        dated: SystemTime,
     ) -> Result<()> {
-        self.referee.set_instruction(seat, instruction)?;
+        self.deliver(Contents::Instruction(seat, instruction.clone()), dated)?;
         self.ask()
     }
 
