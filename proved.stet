@@ -59,11 +59,11 @@ pub fn no_report_crashes(edit referee: Referee, report: Report) {
   _ = answer(edit referee, report)
 }
 
-pub fn no_look_crashes(referee: Referee) {
+pub fn no_look_crashes(referee: Referee, now: Moment) {
   claim never panics
 
   _ = (referee.status(), referee.question(), referee.pile(), referee.passed(), referee.save())
-  _ = (referee.order(), referee.outlook())
+  _ = (referee.order(), referee.outlook(), referee.timer_time(now))
 }
 
 pub fn no_start_crashes(schedules: [Schedule], allowance: Allowance, now: Moment, saved: [u8]) {
@@ -75,7 +75,12 @@ pub fn no_start_crashes(schedules: [Schedule], allowance: Allowance, now: Moment
 
 // One referee gets every report. The other may start with other secrets, and never hears of a pass
 // or an instruction. They give the same answers and show the table the same things, all game long.
-pub fn secrets_never_show(edit told: Referee, edit untold: Referee, reports: [Report]) -> Bool {
+pub fn secrets_never_show(
+  edit told: Referee,
+  edit untold: Referee,
+  reports: [Report],
+  any_time: Moment,
+) -> Bool {
   proved require told.differs_only_in_secrets(untold)
 
   claim result
@@ -92,18 +97,19 @@ pub fn secrets_never_show(edit told: Referee, edit untold: Referee, reports: [Re
       answer(edit untold, report)
     }
 
-    if given != expected or not look_alike(told, untold) { return false }
+    if given != expected or not look_alike(told, untold, any_time) { return false }
   }
 
   true
 }
 
-fn look_alike(a: Referee, b: Referee) -> Bool {
+fn look_alike(a: Referee, b: Referee, now: Moment) -> Bool {
   a.status() == b.status()
     and a.pile() == b.pile()
     and a.passed() == b.passed()
     and a.order() == b.order()
     and a.outlook() == b.outlook()
+    and a.timer_time(now) == b.timer_time(now)
 }
 
 // No two cards get the same id, however many piles come and go.
@@ -249,6 +255,29 @@ pub fn a_round_goes_as_the_outlook_said(edit referee: Referee, latest_change: Mo
 
     now = max(now, turn.deadline else return true)
     if referee.advance(now)?.seat != expected.seat { return false }
+  }
+
+  referee.status() is not :waiting(_)
+}
+
+// The same goes for a timer that's late for each pass, so long as it's on time. `delays` says how
+// late, and the round is followed for as long as they last.
+pub fn a_timer_on_time_keeps_to_the_outlook(edit referee: Referee, delays: [Duration]) -> Bool {
+  proved require every delay in delays { referee.is_on_time(delay) }
+
+  claim succeeds and result
+
+  outlook = referee.outlook()
+  for i, expected in outlook {
+    invariant referee.expects(outlook[i..])
+    invariant every delay in delays { referee.is_on_time(delay) }
+
+    :waiting(turn) = referee.status() else return false
+    if turn.seat != expected.seat or turn.deadline != expected.deadline { return false }
+
+    deadline = turn.deadline else return true
+    now = max(deadline + (delays.get(i) else return true), referee.last_changed())
+    if referee.advance(referee.timer_time(now))?.seat != expected.seat { return false }
   }
 
   referee.status() is not :waiting(_)

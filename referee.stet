@@ -174,7 +174,18 @@ export fn Referee.outlook(self) -> List<ExpectedTurn> {
 // Returns the time to give `advance`, and a `resolve` that follows it, when a timer runs at `now`.
 // If it's late by five seconds at most, and by less than the allowance, that's the deadline or else
 // the game's latest change, so that the round keeps to the outlook. Everyone may see this.
-export fn Referee.timer_time(self, now: Moment) -> Moment { @game.timer_time(now) }
+export fn Referee.timer_time(self, now: Moment) -> Moment {
+  claim if now >= @game.changed_at and @status() is :waiting(Turn { deadline: some(due), .. }) {
+    result == if due <= now and @is_on_time(now - due) { max(due, @game.changed_at) } else { now }
+  } else {
+    result == now
+  }
+
+  // The next player loses five seconds at most, and never their whole turn.
+  claim 0s <= now - result <= 5s and now - result < @game.allowance
+
+  @game.timer_time(now)
+}
 
 // Returns the order of turns that's in force. Everyone may see this.
 export fn Referee.order(self) -> Order {
@@ -480,6 +491,10 @@ spec fn Referee.has_everyone_passed(self) -> Bool {
 }
 
 pub spec fn Referee.expects(self, turns: [ExpectedTurn]) -> Bool { @game.expects(turns) }
+
+pub spec fn Referee.is_on_time(self, lateness: Duration) -> Bool {
+  0s <= lateness <= 5s and lateness < @game.allowance
+}
 
 pub spec fn Referee.is_over(self, turn: TurnId) -> Bool { Int(turn) < @game.turn_number }
 
