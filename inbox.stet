@@ -71,12 +71,40 @@ pub type Inbox {
 Inbox is Bytes
 
 // Makes the inbox for a game that begins now.
-export fn Inbox.new(now: Moment) -> Inbox { Inbox { began: now } }
+export fn Inbox.new(now: Moment) -> Inbox {
+  claim every message: Message {
+    result.is_stale(message)
+      == (message.contents is :schedule(_, _) and message.dated < now.micros())
+  }
+
+  Inbox { began: now }
+}
 
 // Reports a message to the referee at `now`, unless it's stale. If either refuses it, the referee
 // stays as it was, and any copy that comes later is a repeat.
 export fn Inbox.deliver(edit self, edit referee: Referee, message: Message, now: Moment)
     fails Stale | Refusal {
+  // A date that's ahead of the clock counts as now, except on a play.
+  spec date = if message.contents is :play(_) {
+    message.dated
+  } else {
+    min(message.dated, now.micros())
+  }
+
+  claim (fails Stale) == old (@is_stale(message) or @is_too_old(message.contents, date))
+  claim if fails { identical(referee, old referee) }
+
+  // This message can never count again. The only others that it shuts out are older ones of its
+  // kind, and only if it's accepted.
+  claim every other: Message {
+    @is_stale(other)
+      == ((old self).is_stale(other)
+        or other == message
+        or (succeeds
+          and is_same_kind(message.contents, other.contents)
+          and other.dated < if message.contents is :play(_) { now.micros() } else { date }))
+  }
+
   if @unrecorded_until is some(end) and message.dated <= end.micros() { fail Stale.unrecorded }
 
   // Otherwise a date that's far ahead would shut out all of its player's later messages.
@@ -104,7 +132,15 @@ export fn Inbox.deliver(edit self, edit referee: Referee, message: Message, now:
 
 // Call this on announcing that a card has resolved. A response needs no such call, since the pile
 // can't be empty again until something has resolved.
-export fn Inbox.note_resolution(edit self, now: Moment) { @plays.close_before(now.micros()) }
+export fn Inbox.note_resolution(edit self, now: Moment) {
+  claim every message: Message {
+    @is_stale(message)
+      == ((old self).is_stale(message)
+        or (message.contents is :play(_) and message.dated < now.micros()))
+  }
+
+  @plays.close_before(now.micros())
+}
 
 data SavedGame { referee: Referee, inbox: Inbox }
 
@@ -113,15 +149,57 @@ SavedGame is Bytes
 // Returns a referee and its inbox as bytes, for `restore_game`. Keep them after each message, even
 // one that's refused. They hold the secrets, and aren't encrypted.
 export fn save_game(referee: Referee, inbox: Inbox) -> List<u8> {
+  claim checksum.is_intact(result)
+    and bytes.spells(checksum.contents_of(result), SavedGame { referee, inbox })
+
   checksum.wrap(bytes.encode(SavedGame { referee, inbox }))
 }
 
 // Carries on from `save_game` or from a referee's own save. That has no messages, so any that's
 // dated at or before its latest change is then refused.
 export fn restore_game(saved: [u8]) -> (Referee, Inbox) fails NotASavedGame {
+  claim every game: SavedGame {
+    if checksum.is_intact(saved) and bytes.spells(checksum.contents_of(saved), game) {
+      succeeds and result.0 == game.referee and result.1 == game.inbox
+    }
+  }
+
+  claim if succeeds { checksum.is_intact(saved) }
+
   contents = checksum.unwrap(saved) else fail NotASavedGame {}
   if bytes.try_decode<SavedGame>(contents) is some(game) { return (game.referee, game.inbox) }
 
   referee = Referee.restore(saved)
   (referee, Inbox { began: referee.last_changed(), unrecorded_until: referee.last_changed() })
+}
+
+// The terms that the claims use.
+
+// The message would be refused whenever it arrived.
+pub spec fn Inbox.is_stale(self, message: Message) -> Bool {
+  (@unrecorded_until is some(end) and message.dated <= end.micros())
+    or @is_too_old(message.contents, message.dated)
+    or @log_for(message.contents)?.handled.has(message) == true
+}
+
+spec fn Inbox.is_too_old(self, contents: Contents, date: Date) -> Bool {
+  log = @log_for(contents) else return contents is :schedule(_, _) and date < @began.micros()
+  log.earliest is some(earliest) and date < earliest
+}
+
+spec fn Inbox.log_for(self, contents: Contents) -> Log? {
+  match contents {
+    :play(_) => @plays
+    :schedule(seat, _) => @schedules.get(seat)
+    :instruction(seat, _) => @instructions.get(seat)
+  }
+}
+
+// Both are plays, or both are schedules or instructions from one player.
+spec fn is_same_kind(one: Contents, another: Contents) -> Bool {
+  match one {
+    :play(_) => another is :play(_)
+    :schedule(seat, _) => another is :schedule(other, _) and other == seat
+    :instruction(seat, _) => another is :instruction(other, _) and other == seat
+  }
 }
