@@ -152,7 +152,7 @@ export fn save_game(referee: Referee, inbox: Inbox) -> List<u8> {
   claim checksum.is_intact(result)
     and bytes.spells(checksum.contents_of(result), SavedGame { referee, inbox })
 
-  checksum.wrap(bytes.encode(SavedGame { referee, inbox }))
+  checksum.wrap(bytes.encode(SavedGame { referee: copy referee, inbox: copy inbox }))
 }
 
 // Carries on from `save_game` or from a referee's own save. That has no messages, so any that's
@@ -174,6 +174,10 @@ export fn restore_game(saved: [u8]) -> (Referee, Inbox) fails NotASavedGame {
 }
 
 // The terms that the claims use.
+
+pub spec fn Inbox.differs_only_in_secrets(self, other: Inbox) -> Bool {
+  identical(self, Inbox { ..other, instructions: @instructions })
+}
 
 // The message would be refused whenever it arrived.
 pub spec fn Inbox.is_stale(self, message: Message) -> Bool {

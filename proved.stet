@@ -5,6 +5,7 @@ import ./checksum
 import ./game { Pass, Refusal, TurnId }
 import ./hours { Allowance, Period, Schedule }
 import ./ids
+import ./inbox { Inbox, Message, restore_game, save_game }
 import ./instructions { Instruction }
 import ./order { Order }
 import ./pile { Effect, EffectId, Play, Resolution, Seat }
@@ -300,4 +301,91 @@ pub fn a_damaged_save_is_refused(take saved: List<u8>, at: Size, byte: u8) -> Bo
   saved[at] = byte
   _ = Referee.restore(saved) catch _ { return true }
   false
+}
+
+// Each thing that can happen to a game that has an inbox.
+pub type Event = deliver(Message, Moment) | note_resolution(Moment) | report(Report)
+
+// Returns whether it was accepted.
+fn happen(edit inbox: Inbox, edit referee: Referee, event: Event) -> Bool {
+  match event {
+    :deliver(message, now) => inbox.deliver(edit referee, message, now) catch _ { return false }
+    :note_resolution(now) => inbox.note_resolution(now)
+    :report(report) => return answer(edit referee, report) is not :refused(_)
+  }
+
+  true
+}
+
+pub fn no_event_crashes(
+  edit inbox: Inbox,
+  edit referee: Referee,
+  event: Event,
+  now: Moment,
+  saved: [u8],
+) {
+  claim never panics except [ids.used_up]
+
+  _ = happen(edit inbox, edit referee, event)
+  _ = (Inbox.new(now), save_game(referee, inbox))
+  _ = restore_game(saved) catch _ {}
+}
+
+// Once a message has been accepted or refused, every copy of it is refused, whatever has happened
+// since and whatever the clock says. The game may be restarted before any event.
+pub fn a_message_counts_once_at_most(
+  edit inbox: Inbox,
+  edit referee: Referee,
+  message: Message,
+  now: Moment,
+  later: [(Bool, Event)],
+) -> Bool {
+  claim succeeds and result
+
+  inbox.deliver(edit referee, message, now) catch _ {}
+  for (is_restarted, event) in later {
+    invariant inbox.is_stale(message)
+
+    if is_restarted { (referee, inbox) = restore_game(save_game(referee, inbox)) }
+    is_accepted = happen(edit inbox, edit referee, event)
+    if is_accepted and event is :deliver(again, _) and again == message { return false }
+  }
+
+  true
+}
+
+// Whether an instruction is accepted or refused, it changes nothing that isn't secret.
+pub fn an_instruction_leaves_only_secrets(
+  edit inbox: Inbox,
+  edit referee: Referee,
+  message: Message,
+  now: Moment,
+) {
+  proved require message.contents is :instruction(_, _)
+
+  claim inbox.differs_only_in_secrets(old inbox) and referee.differs_only_in_secrets(old referee)
+
+  inbox.deliver(edit referee, message, now) catch _ {}
+}
+
+// Two games that differ only in secrets accept the same plays, schedules and reports, and still
+// differ only in secrets afterward.
+pub fn no_other_message_shows_a_secret(
+  edit told: (Inbox, Referee),
+  edit untold: (Inbox, Referee),
+  event: Event,
+) -> Bool {
+  proved require told.0.differs_only_in_secrets(untold.0), told.1.differs_only_in_secrets(untold.1)
+  proved require not (event is :deliver(message, _) and message.contents is :instruction(_, _))
+
+  claim result
+  claim told.0.differs_only_in_secrets(untold.0) and told.1.differs_only_in_secrets(untold.1)
+
+  happen(edit told.0, edit told.1, event) == happen(edit untold.0, edit untold.1, event)
+}
+
+pub fn a_restart_loses_no_message(referee: Referee, inbox: Inbox) -> Bool {
+  claim succeeds and result
+
+  restore_game(save_game(referee, inbox)) == (referee, inbox)
 }
