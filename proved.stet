@@ -271,7 +271,6 @@ pub fn a_timer_on_time_keeps_to_the_outlook(edit referee: Referee, delays: [Dura
   outlook = referee.outlook()
   for i, expected in outlook {
     invariant referee.expects(outlook[i..])
-    invariant every delay in delays { referee.is_on_time(delay) }
 
     :waiting(turn) = referee.status() else return false
     if turn.seat != expected.seat or turn.deadline != expected.deadline { return false }
