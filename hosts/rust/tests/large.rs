@@ -1,7 +1,7 @@
 //! A game far larger than any station's: 100 players, 30 years of rotas and a pile of 1,000 cards.
 use std::time::{Duration, Instant};
 
-use station::{at, card, daily, Result};
+use station::{at, card, daily, Backlog, Result, Station};
 use stet_referee::{Instruction, Order, Period, Referee, Schedule, Status, Target, Trigger};
 
 const PLAYERS: usize = 100;
@@ -81,5 +81,28 @@ fn a_turn_and_the_outlook_each_take_under_a_second() -> Result<()> {
         }
         assert!(matches!(referee.status()?, Status::Ready(_)));
     }
+    Ok(())
+}
+
+#[test]
+fn a_save_keeps_one_schedule_for_each_player_and_still_knows_every_repeat() -> Result<()> {
+    let schedule = Schedule { free: daily(8, 22, DAYS), shifts: daily(10, 18, DAYS) };
+    let schedules = vec![schedule.clone(); PLAYERS];
+    let mut station = Station::new(&schedules, Duration::from_secs(600), at(0, 0, 0))?;
+    let mut sizes = Vec::new();
+    for minute in 0..3 {
+        station.set_clock(at(0, 0, minute));
+        for seat in 0..PLAYERS {
+            station.set_schedule(seat, &schedule, at(0, 0, minute))?;
+        }
+        sizes.push(station.save()?.len());
+    }
+    assert!(sizes[2] < sizes[0] + sizes[0] / 100, "the save grew: {sizes:?}");
+
+    let repeats = (0..PLAYERS).map(|seat| (seat, schedule.clone(), at(0, 0, 2)));
+    let backlog = Backlog { schedules: repeats.collect(), ..Backlog::default() };
+    let outage = Period { from: at(0, 0, 2), until: at(0, 1, 0) };
+    let station = Station::take_over(&station.save()?, outage, backlog)?;
+    assert_eq!(station.sent.iter().filter(|it| it.text.contains("a repeat")).count(), PLAYERS);
     Ok(())
 }
