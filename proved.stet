@@ -388,3 +388,15 @@ pub fn a_restart_loses_no_message(referee: Referee, inbox: Inbox) -> Bool {
 
   restore_game(save_game(referee, inbox)) == (referee, inbox)
 }
+
+pub fn a_damaged_game_is_refused(take saved: List<u8>, at: Size, byte: u8) -> Bool {
+  claim result
+
+  _ = restore_game(saved) catch _ { return true }
+  if at >= saved.size or saved[at] == byte { return true }
+
+  proof checksum.damage_shows(saved, at, byte)
+  saved[at] = byte
+  _ = restore_game(saved) catch _ { return true }
+  false
+}
