@@ -13,8 +13,8 @@ None.
 5. Nobody can tell from what's announced, or when, whether I passed by hand, by instruction or by
    running out of time, or what I hold.
 6. I'm always asked, unless I've passed or my own instruction says to pass.
-7. A report that's refused changes nothing, except that the small caller will know a copy of it for a
-   repeat. A restart loses nothing that was saved.
+7. A report that's refused changes nothing, except that the small caller will know a copy of it for
+   a repeat. A restart loses nothing that was saved.
 8. A damaged save is refused, with no exception for old ones.
 9. A game never uses an effect's id or a turn's id twice, so a late or repeated report can't be
    taken for another's. README.md gives the two limits: the referee's `play` names no turn, and
@@ -81,12 +81,13 @@ None.
   mistaken card is itself held up, a replacement that was sent before it arrived is too old.
 - A message that's too old is refused as that, even if it's a repeat too. Either reason comes before
   any of the referee's, such as that the pile is in use.
-- The library refuses a report that's dated before the game's latest change. So a caller that gives
+- The referee refuses a report that's dated before the game's latest change. So a caller that gives
   it a date far ahead has to restore an earlier save.
-- In the small caller, a play, response, schedule, instruction or choice of order that's dated later
-  than its clock takes effect at the clock's time. Among the schedules or the choices that waited
-  out an outage, it comes last.
-- The small caller ignores the date on a take-back.
+- In the small caller, a choice of order that's dated later than its clock takes effect at the
+  clock's time. Among the choices or the schedules that waited out an outage, such a date counts as
+  the outage's end, and so comes last.
+- The small caller ignores the date on a response or a take-back.
+- Dates are compared to the microsecond.
 - The small caller announces nothing when the table chooses the order that's already in force.
 - The small caller sends the outlook only to the player who asked for it.
 - A save from before there were checksums is refused, whether or not it's damaged.

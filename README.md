@@ -56,6 +56,39 @@ Each later turn is taken to begin at the deadline before it, or at the game's la
 that's later. From the first turn that has no deadline, the times can't be known. That turn's player
 is listed, and then the rest in seat order, all with no deadline.
 
+## Late and repeated messages
+
+The referee takes each report as it comes. An `Inbox` goes in front of it for plays, schedules and
+instructions, which name no turn or card. The small caller in hosts/rust uses one, and these rules
+hold there with or without an outage or a restart. Only the sender hears of a refusal.
+
+- **A repeat is refused.** That's a message with the same player, contents and date as one that was
+  handled before, whether that was accepted or refused.
+- **A play** is also refused if it's dated before the latest card was played or resolved. No other
+  date is too old.
+- **A schedule or an instruction** is also refused if it's dated before the last of its kind that
+  was accepted from that player. In that comparison, a date ahead of the clock counts as its time of
+  arrival. The first schedules date from the game's start.
+- **A message takes effect on arrival,** or when the outage that it waited out ends, whatever its
+  date. So a schedule never changes time that has run.
+
+There are three limits.
+
+- **A copy with a new date is a new message,** so resend one with its first date.
+- **A wrong clock can put two messages out of order.** If yours was set back between them, the newer
+  may be refused. If the older is dated ahead and held up, it may replace the newer.
+- **A save with no inbox,** such as an earlier version's, doesn't say what was handled. It can be
+  taken over, and any play, schedule or instruction that's dated at or before its latest change is
+  then refused. One that was handled before that save, and has a later date, can count once more.
+
+## A late timer
+
+Only the timer or the end of an outage announces a pass. A timer is on time if it's late by five
+seconds at most, and by less than the allowance. The next turn then begins at the deadline, or at
+the game's latest change if that's later, so the round keeps to the outlook. **That turn's player
+loses those seconds.** After a later timer, the next turn begins when the pass is announced, and has
+its whole allowance.
+
 ## Using it
 
     stet build --lib rust referee.stet -o dist/rust
@@ -85,8 +118,9 @@ fn main() -> Result<(), Box<dyn std::error::Error>> {
         match referee.status()? {
             Status::Waiting(turn) => {
                 // A real program sleeps until then, and reports any reply by `respond` or `pass`.
-                // It then takes `now` from its clock, since it may have woken late.
-                now = turn.deadline.ok_or("that player has to declare more free hours")?;
+                // It then reads its clock, since it may have woken late.
+                let clock = turn.deadline.ok_or("that player has to declare more free hours")?;
+                now = referee.timer_time(clock)?;
                 if let Some(pass) = referee.advance(now)? {
                     println!("seat {} passes", pass.seat);
                 }
@@ -112,26 +146,32 @@ fn main() -> Result<(), Box<dyn std::error::Error>> {
 | `set_order` | The table's choice of turns by seat or by hours | Everyone |
 | `status`, `pile`, `passed`, `order` | Where the game stands | Everyone |
 | `outlook` | The turns to come in this round | Everyone |
+| `timer_time` | The time to give `advance` and `resolve` when your timer runs | Everyone |
 | `question` | Whom to ask, if anyone | That player |
 | `pass`, `set_instruction` | A pass by hand, or a standing instruction | That player |
-| `save`, `restore` | The game as bytes, to keep after each report | Nobody |
+| `save`, `restore` | The referee as bytes, to keep after each report | Nobody |
+| `save_game`, `restore_game` | The same with its inbox, to keep even after a refusal | Nobody |
 
-Your program has to keep its side of the secret. Tell the table nothing about the last three rows,
-and call `advance` from a timer, never because a pass or an instruction has arrived.
+Your program has to keep its side of the secret. Tell the table nothing about the last four rows,
+and call `advance` from a timer, never because a message has arrived.
+
+To use an inbox, call `Inbox::deliver` in place of `play`, `set_schedule` and `set_instruction`, and
+`Inbox::note_resolution` after each `resolve`, both with your clock's time. `Station` in hosts/rust
+does that. Call its `set_clock` before each message and its `wake` from the timer alone, and keep
+its `save` rather than its referee's.
 
 The library takes your word for the time, so use your own clock. The next turn begins at the time
 that you give `play`, `respond`, `take_back`, `advance` or `resolve`. If that's when a message was
-sent or a deadline was missed, the turn may be over before its player hears of it. A schedule or a
-choice of order may keep the time when it was sent, but never give any call a date that's later than
-your clock. It would be accepted, and every report with a true date would then be refused.
+sent or a deadline was missed, the turn may be over before its player hears of it. A choice of order
+may keep the time when it was sent, but never give any call a time that's later than your clock. It
+would be accepted, and every report with a true date would then be refused.
 
-After an outage, report these in order, and announce no deadline until the outage is in.
-`Station::take_over` in hosts/rust does that.
+After an outage, report these in order, all at its end, and announce no deadline until the schedules
+are in. `Station::take_over` does that.
 
-1. The schedules that are waiting, oldest first and with the times when they were sent.
-2. The outage. It's dated at its end, which becomes the game's latest change.
-3. The choices of order that are waiting, then the responses, the take-backs and the plays. A
-   take-back may empty the pile, so leave out any repeat of the play that it took back.
+1. The outage. Its end becomes the game's latest change.
+2. The schedules that are waiting, oldest first.
+3. The choices of order that are waiting, then the responses, the take-backs and the plays.
 4. `advance`.
 
 The library takes your word for an outage. If you can't tell when your program stopped, give the
@@ -140,10 +180,10 @@ from a pass, an instruction or the save that followed one, or the new deadline w
 
 ## What's proved
 
-The claims are on the calls in referee.stet, and those about a whole game are in proved.stet. They
-hold for any number of players, cards and periods. They cover the library, and not the Rust caller.
-One rule comes before all those below: a report that's dated before the game's latest change is
-always refused.
+The claims are on the calls in referee.stet and inbox.stet, and those about a whole game are in
+proved.stet. They hold for any number of players, cards and periods. They cover the library, and not
+the Rust caller. One rule comes before all those below: the referee always refuses a report whose
+time is before the game's latest change.
 
 - The effect that resolves is the latest on the pile. It can resolve exactly when every player has
   passed since the pile last changed.
@@ -163,6 +203,8 @@ always refused.
 - The outlook lists each player who has yet to pass once, with the order and the deadlines described
   above. If you call `advance` as soon as each pass is due, and report nothing else, the round goes
   exactly as the outlook said, up to the first turn that has no deadline.
+- It also goes that way if your timer is on time, and you give `advance` what `timer_time` returns.
+  That's never ahead of your clock, or behind it by more than five seconds or by a whole allowance.
 - A game never uses an effect's id twice, and no effect resolves twice. A response or a pass for a
   turn that has ended is refused for the rest of the game.
 - `advance` announces a pass exactly when the player has had their whole allowance within their
@@ -180,22 +222,27 @@ always refused.
   is refused, or why. The library is never told what anybody holds.
 - `question` names the player in turn, unless they have passed in this turn or their instruction
   says to pass.
-- A refused report changes nothing, and restoring a save gives the same game.
+- Once an inbox has accepted or refused a message, it refuses every copy, through any restarts and
+  whatever your clock says.
+- An inbox keeps a message from the referee exactly when it's a repeat or too old, as described
+  above. The limit that a save with no inbox sets is only tested.
+- An instruction that's sent to an inbox, accepted or not, changes nothing but secrets. Those make
+  no difference to which plays and schedules are accepted.
+- A refused report leaves the referee as it was, and restoring a save gives the same game, with the
+  same inbox if it had one.
 - A save without a correct checksum is refused, and so is any save in which one byte has changed.
 - No call loops forever. None panics, unless the game has used up its 2^63 ids for turns or effects.
 
 ## Where the proofs stop
 
 - They take your word for the time, for an outage, for who sent a report and for what a card
-  cancels.
-- A schedule may be dated as far back as the game's latest change. So if you use a player's date, as
-  the Rust caller does, it can give back time that they have used, or end their turn at once.
-- `play` names no turn, so if it's repeated once the pile is empty again, it's a new card. So a card
-  that was taken back can come back that way, and resolve. The Rust caller spots a repeat by its
-  date, and can miss one, as when the player's clock is fast.
-- The instruction that's reported last stands, even if it's an old one that was held up.
+  cancels. An inbox only knows of the messages and the resolutions that you tell it of.
+- Without an inbox, a `play` that's repeated once the pile is empty again is a new card, even if it
+  was taken back. The schedule or instruction that's reported last stands, even if it's an old one.
+- If you give `set_schedule` a player's date and not your clock's time, it can give back time that
+  they have used, or end their turn at once.
 - Restoring an earlier save takes the game back, and the ids given out since then are used again. A
-  late message may then be taken for another turn or card.
+  late message may then be taken for another turn or card, and one that was handled can count again.
 - Nothing hides how many microseconds a secret call takes, or the size of a save. A player who
   changes their hours moves a public deadline, and their reason for that isn't hidden.
 - The checksum is a CRC-32. It misses about one in four billion cases of wider damage, and doesn't
@@ -211,14 +258,18 @@ outages, a caller who oversleeps and wrong reports. These things are only tested
 - That a save which is cut short, has grown or is partly wiped is refused, and that an earlier
   version's save is restored if it has a checksum. One from before there was a choice of order is
   restored in seat order, but the version that wrote it can't read this one's saves.
+- That a message which an inbox lets through is the one reported to the referee, at your clock's
+  time, and that the inbox forgets those that are too old to count. It keeps each player's latest
+  schedule, which can double a save's size, and any message whose date is still to come.
 - That the cards in a save from before there were take-backs may be taken back on the same terms.
 - That giving a turn and giving the outlook each take under a second, with 100 players and 30 years
   of rotas. The outlook takes about a millisecond, and longer if an allowance spans many periods.
 - The Rust caller, including the order in which it takes over a game, that its messages are the same
-  however a player passes, and that a date on a message never moves its clock. Its random games have
-  take-backs, outages, held-up reports and wrong dates, and check every deadline and pass against a
-  stopwatch. test/hosts.sh runs its tests. One is a game of 100 players, 30 years of rotas and a
-  pile of 1,000 cards, which takes about two seconds.
+  however a player passes, that no message announces a pass, and that a date on a message never
+  moves its clock. Its random games have take-backs, outages, late timers, and messages that are
+  held up, repeated or misdated. They check deadlines against a stopwatch, and refusals against a
+  clerk who forgets nothing. test/hosts.sh runs its tests. One is a game of 100 players, 30 years of
+  rotas and a pile of 1,000 cards, which takes about two seconds.
 
 Each call checks its arguments at run time: two or more players, an allowance above zero, and no
 period that ends before it begins. `restore` also checks that a save's parts fit together, such as

@@ -1,5 +1,8 @@
 # Reviews
 
+The first review's bug has been fixed, and so have gaps 1 to 5, 13 to 16 and 18, within the limits
+that README.md gives. The owner has chosen to keep 11 as it is. The other gaps stay.
+
 ## 2027-01-09, at 640dec1
 One small bug in the small caller, and none found in the library.
 
