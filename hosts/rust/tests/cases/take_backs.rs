@@ -1,46 +1,14 @@
 //! Taking a card back, at a table of three shifts whose turns go by hours.
-use std::time::Duration;
+use station::{at, card, Backlog, Result, ANN, BOB, CY};
+use stet_referee::{Instruction, Target};
 
-use station::{at, card, daily, day_and_time, name_of, Backlog, Result, Station, ANN, BOB, CY};
-use stet_referee::{EffectId, Instruction, Order, Period, Play, Schedule, Target};
-
-const DI: usize = 3;
-
-fn by(seat: usize, name: &str) -> Play {
-    card(seat, name, Target::Player(CY))
-}
-
-/// Ann has played a Blizzard at 09:00 on day 0, and Di has until 09:30.
-fn blizzard() -> Result<(Station, EffectId)> {
-    let schedules = [8, 0, 16, 8].map(|from| Schedule::with_defaults(daily(from, from + 4, 30)));
-    let mut station = Station::new(&schedules, Duration::from_secs(30 * 60), at(0, 8, 0))?;
-    station.set_order(Order::ByHours, at(0, 8, 0))?;
-    station.sleep_until(at(0, 9, 0))?;
-    let blizzard = station.play(&by(ANN, "Blizzard"), at(0, 9, 0))?;
-    station.sent.clear();
-    Ok((station, blizzard))
-}
-
-/// The station is down from 09:05 until 11:00 on day 0.
-fn power_cut(station: &Station, backlog: Backlog) -> Result<Station> {
-    let outage = Period { from: at(0, 9, 5), until: at(0, 11, 0) };
-    Station::take_over(&station.save()?, outage, backlog)
-}
-
-/// Returns the messages that were sent since it was last called.
-fn news(station: &mut Station) -> Vec<String> {
-    let lines = station.sent.drain(..).map(|message| {
-        let to = message.to.map_or("all".into(), name_of);
-        format!("{} to {to}: {}", day_and_time(message.at), message.text)
-    });
-    lines.collect()
-}
+use crate::helpers::*;
 
 #[test]
 fn a_take_back_counts_when_it_arrives_whatever_its_date_and_however_di_passed() -> Result<()> {
     for dated in [at(0, 8, 59), at(0, 9, 5), at(365, 9, 5)] {
         for way in ["hand", "instruction", "silence"] {
-            let (mut station, blizzard) = blizzard()?;
+            let mut station = SHIFTS.blizzard()?;
             match way {
                 "hand" => station.pass(station.turn()?.unwrap().id, DI)?,
                 "instruction" => {
@@ -50,7 +18,7 @@ fn a_take_back_counts_when_it_arrives_whatever_its_date_and_however_di_passed() 
             }
 
             station.sleep_until(at(0, 9, 5))?;
-            station.take_back(ANN, blizzard, dated)?;
+            station.take_back(ANN, BLIZZARD, dated)?;
             station.sleep_until(at(3, 0, 0))?;
             assert_eq!(news(&mut station), ["day 0 09:05 to all: Ann takes back Blizzard."]);
         }
@@ -60,12 +28,12 @@ fn a_take_back_counts_when_it_arrives_whatever_its_date_and_however_di_passed() 
 
 #[test]
 fn a_refused_take_back_says_why_and_tells_the_table_nothing() -> Result<()> {
-    let (mut station, blizzard) = blizzard()?;
+    let mut station = SHIFTS.blizzard()?;
     station.sleep_until(at(0, 9, 31))?;
     station.sent.clear();
-    let error = station.take_back(DI, blizzard, at(0, 9, 31)).unwrap_err();
+    let error = station.take_back(DI, BLIZZARD, at(0, 9, 31)).unwrap_err();
     assert_eq!(error.to_string(), "that's another player's card");
-    let error = station.take_back(ANN, blizzard, at(0, 9, 29)).unwrap_err();
+    let error = station.take_back(ANN, BLIZZARD, at(0, 9, 29)).unwrap_err();
     assert_eq!(error.to_string(), "it's too late to take that card back");
     assert!(station.sent.is_empty());
     assert_eq!(station.alarm()?, Some(at(0, 10, 0)));
@@ -74,7 +42,7 @@ fn a_refused_take_back_says_why_and_tells_the_table_nothing() -> Result<()> {
 
 #[test]
 fn taking_back_a_response_starts_a_round_for_the_card_below() -> Result<()> {
-    let (mut station, _) = blizzard()?;
+    let mut station = SHIFTS.blizzard()?;
     station.sleep_until(at(0, 16, 10))?;
     let turn = station.turn()?.unwrap().id;
     let tailwind = station.respond(turn, &by(CY, "Tailwind"), at(0, 16, 10))?;
@@ -92,9 +60,9 @@ fn taking_back_a_response_starts_a_round_for_the_card_below() -> Result<()> {
     Ok(())
 }
 
-fn aurora_in_place_of(blizzard: EffectId) -> Backlog {
+fn aurora_in_place_of_blizzard() -> Backlog {
     Backlog {
-        take_backs: vec![(ANN, blizzard)],
+        take_backs: vec![(ANN, BLIZZARD)],
         plays: vec![(by(ANN, "Aurora"), at(0, 9, 7))],
         ..Backlog::default()
     }
@@ -102,9 +70,10 @@ fn aurora_in_place_of(blizzard: EffectId) -> Backlog {
 
 #[test]
 fn a_waiting_take_back_comes_before_a_waiting_play() -> Result<()> {
-    let (before, blizzard) = blizzard()?;
+    let before = SHIFTS.blizzard()?;
+    let backlog = aurora_in_place_of_blizzard();
     assert_eq!(
-        news(&mut power_cut(&before, aurora_in_place_of(blizzard))?),
+        news(&mut power_cut(&before, at(0, 9, 5), at(0, 11, 0), backlog)?),
         [
             "day 0 11:00 to all: Ann takes back Blizzard.",
             "day 0 11:00 to all: Ann plays Aurora.",
@@ -117,10 +86,11 @@ fn a_waiting_take_back_comes_before_a_waiting_play() -> Result<()> {
 
 #[test]
 fn a_waiting_response_beats_a_waiting_take_back() -> Result<()> {
-    let (before, blizzard) = blizzard()?;
+    let before = SHIFTS.blizzard()?;
     let responses = vec![(before.turn()?.unwrap().id, by(DI, "Flare"))];
+    let backlog = Backlog { responses, ..aurora_in_place_of_blizzard() };
     assert_eq!(
-        news(&mut power_cut(&before, Backlog { responses, ..aurora_in_place_of(blizzard) })?),
+        news(&mut power_cut(&before, at(0, 9, 5), at(0, 11, 0), backlog)?),
         [
             "day 0 11:00 to all: Seat 3 responds with Flare.",
             "day 0 11:00 to all: Ann has until day 0 11:30.",
@@ -135,15 +105,15 @@ fn a_waiting_response_beats_a_waiting_take_back() -> Result<()> {
 
 #[test]
 fn a_waiting_take_back_lets_in_no_stale_or_repeated_play() -> Result<()> {
-    let (before, blizzard) = blizzard()?;
+    let before = SHIFTS.blizzard()?;
     for (name, dated, why) in [
         ("Blizzard", at(0, 9, 0), "that's a repeat of an earlier message"),
         ("Flare", at(0, 8, 59), "that's dated before the latest card was played or resolved"),
     ] {
-        let mut backlog = aurora_in_place_of(blizzard);
+        let mut backlog = aurora_in_place_of_blizzard();
         backlog.plays.insert(0, (by(ANN, name), dated));
         assert_eq!(
-            news(&mut power_cut(&before, backlog)?)[..3],
+            news(&mut power_cut(&before, at(0, 9, 5), at(0, 11, 0), backlog)?)[..3],
             [
                 "day 0 11:00 to all: Ann takes back Blizzard.",
                 &format!("day 0 11:00 to Ann: Your message was refused: {why}."),
@@ -156,7 +126,7 @@ fn a_waiting_take_back_lets_in_no_stale_or_repeated_play() -> Result<()> {
 
 #[test]
 fn any_other_waiting_play_may_follow_a_take_back_even_of_the_same_card() -> Result<()> {
-    let (before, blizzard) = blizzard()?;
+    let before = SHIFTS.blizzard()?;
     for (play, dated) in [
         (by(ANN, "Blizzard"), at(0, 9, 7)),
         (card(ANN, "Blizzard", Target::Player(BOB)), at(0, 9, 0)),
@@ -164,7 +134,8 @@ fn any_other_waiting_play_may_follow_a_take_back_even_of_the_same_card() -> Resu
         (by(BOB, "Flare"), at(365, 10, 0)),
     ] {
         let plays = vec![(play.clone(), dated)];
-        let station = power_cut(&before, Backlog { plays, ..aurora_in_place_of(blizzard) })?;
+        let backlog = Backlog { plays, ..aurora_in_place_of_blizzard() };
+        let station = power_cut(&before, at(0, 9, 5), at(0, 11, 0), backlog)?;
         assert_eq!(station.turn()?.unwrap().effect.play, play);
         assert_eq!(station.alarm()?, Some(at(0, 11, 30)));
     }

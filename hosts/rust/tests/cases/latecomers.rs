@@ -1,64 +1,19 @@
 //! Late and repeated messages and a late timer, at a table of three shifts whose turns go by hours.
-use std::time::{Duration, SystemTime};
+use std::time::Duration;
 
-use station::{at, card, daily, day_and_time, name_of, Backlog, Result, Station, ANN, BOB, CY};
-use stet_referee::{EffectId, Instruction, Order, Period, Play, Schedule, Target};
+use station::{at, Backlog, Result, Station, ANN, BOB, CY};
+use stet_referee::{Instruction, Period};
 
-const DI: usize = 3;
-const SECOND: Duration = Duration::from_secs(1);
+use crate::helpers::*;
 
-/// `blizzard(at(0, 9, 0))`, as saved by a build that kept no messages. Never update it.
-const EARLIER_SAVE: &[u8] = include_bytes!("before_inbox.save");
-
-fn by(seat: usize, name: &str) -> Play {
-    card(seat, name, Target::Player(CY))
-}
-
-fn rota(seat: usize) -> Schedule {
-    let from = [8, 0, 16, 8][seat];
-    Schedule::with_defaults(daily(from, from + 4, 30))
-}
-
-/// The game began at 08:00 on day 0, and no card has been played.
-fn idle_until(now: SystemTime) -> Result<Station> {
-    let mut station = Station::new(&[0, 1, 2, 3].map(rota), 30 * 60 * SECOND, at(0, 8, 0))?;
-    station.set_order(Order::ByHours, at(0, 8, 0))?;
-    station.sleep_until(now)?;
-    station.sent.clear();
-    Ok(station)
-}
-
-/// Ann has played a Blizzard at 09:00 in a message with this date, and Di has until 09:30.
-fn blizzard(dated: SystemTime) -> Result<(Station, EffectId)> {
-    let mut station = idle_until(at(0, 9, 0))?;
-    let blizzard = station.play(&by(ANN, "Blizzard"), dated)?;
-    station.sent.clear();
-    Ok((station, blizzard))
-}
-
-fn power_cut(
-    station: &Station,
-    from: SystemTime,
-    until: SystemTime,
-    backlog: Backlog,
-) -> Result<Station> {
-    Station::take_over(&station.save()?, Period { from, until }, backlog)
-}
-
-/// Returns the messages that were sent since it was last called, without any refusal's reason.
-fn news(station: &mut Station) -> Vec<String> {
-    let lines = station.sent.drain(..).map(|message| {
-        let to = message.to.map_or("all".into(), name_of);
-        let text = if message.text.contains("refused") { "Refused." } else { &message.text };
-        format!("{} to {to}: {text}", day_and_time(message.at))
-    });
-    lines.collect()
-}
+/// `SHIFTS.blizzard()`, as saved by a build that kept no messages. Never update it.
+const SAVE_BEFORE_INBOX: &[u8] = include_bytes!("before_inbox.save");
 
 #[test]
 fn no_waiting_repeat_beats_the_card_that_was_meant() -> Result<()> {
     let (fast, again) = (at(0, 9, 0) + SECOND, at(0, 9, 0) + 2 * SECOND);
-    let (mut before, mistake) = blizzard(fast)?;
+    let mut before = SHIFTS.idle_until(at(0, 9, 0))?;
+    before.play(&by(ANN, "Blizzard"), fast)?;
     before.sleep_until(again)?;
     let error = before.play(&by(ANN, "Blizzard"), again).unwrap_err();
     assert!(error.to_string().starts_with("the pile isn't empty"));
@@ -68,13 +23,13 @@ fn no_waiting_repeat_beats_the_card_that_was_meant() -> Result<()> {
         (by(ANN, "Blizzard"), again),
         (by(ANN, "Aurora"), at(0, 9, 7)),
     ];
-    let backlog = Backlog { take_backs: vec![(ANN, mistake)], plays, ..Backlog::default() };
+    let backlog = Backlog { take_backs: vec![(ANN, BLIZZARD)], plays, ..Backlog::default() };
     assert_eq!(
         news(&mut power_cut(&before, at(0, 9, 5), at(0, 11, 0), backlog)?),
         [
             "day 0 11:00 to all: Ann takes back Blizzard.",
-            "day 0 11:00 to Ann: Refused.",
-            "day 0 11:00 to Ann: Refused.",
+            "day 0 11:00 to Ann: Your message was refused: that's a repeat of an earlier message.",
+            "day 0 11:00 to Ann: Your message was refused: that's a repeat of an earlier message.",
             "day 0 11:00 to all: Ann plays Aurora.",
             "day 0 11:00 to all: Seat 3 has until day 0 11:30.",
             "day 0 11:00 to Seat 3: Will you respond to Aurora?",
@@ -86,8 +41,8 @@ fn no_waiting_repeat_beats_the_card_that_was_meant() -> Result<()> {
 #[test]
 fn a_repeat_that_arrives_in_the_same_instant_is_refused() -> Result<()> {
     let now = at(0, 9, 0);
-    let (mut station, mistake) = blizzard(now)?;
-    station.take_back(ANN, mistake, now)?;
+    let mut station = SHIFTS.blizzard()?;
+    station.take_back(ANN, BLIZZARD, now)?;
     assert!(station.play(&by(ANN, "Blizzard"), now).is_err());
     station.play(&by(ANN, "Aurora"), now)?;
     assert_eq!(
@@ -102,20 +57,20 @@ fn a_repeat_that_arrives_in_the_same_instant_is_refused() -> Result<()> {
     Ok(())
 }
 
-fn take_back_repeat_and_aurora(mistake: EffectId) -> Backlog {
+fn take_back_repeat_and_aurora() -> Backlog {
     let plays = ["Blizzard", "Aurora"].map(|name| (by(ANN, name), at(0, 9, 0))).into();
-    Backlog { take_backs: vec![(ANN, mistake)], plays, ..Backlog::default() }
+    Backlog { take_backs: vec![(ANN, BLIZZARD)], plays, ..Backlog::default() }
 }
 
 #[test]
 fn a_repeat_is_refused_after_an_outage_that_took_no_time() -> Result<()> {
     let now = at(0, 9, 0);
-    let (before, mistake) = blizzard(now)?;
+    let before = SHIFTS.blizzard()?;
     assert_eq!(
-        news(&mut power_cut(&before, now, now, take_back_repeat_and_aurora(mistake))?),
+        news(&mut power_cut(&before, now, now, take_back_repeat_and_aurora())?),
         [
             "day 0 09:00 to all: Ann takes back Blizzard.",
-            "day 0 09:00 to Ann: Refused.",
+            "day 0 09:00 to Ann: Your message was refused: that's a repeat of an earlier message.",
             "day 0 09:00 to all: Ann plays Aurora.",
             "day 0 09:00 to all: Seat 3 has until day 0 09:30.",
             "day 0 09:00 to Seat 3: Will you respond to Aurora?",
@@ -127,16 +82,18 @@ fn a_repeat_is_refused_after_an_outage_that_took_no_time() -> Result<()> {
 #[test]
 fn an_earlier_builds_save_lets_in_no_play_up_to_its_latest_change() -> Result<()> {
     let outage = Period { from: at(0, 9, 0), until: at(0, 9, 0) };
-    let backlog = take_back_repeat_and_aurora(EffectId(1));
-    let mut station = Station::take_over(EARLIER_SAVE, outage, backlog)?;
+    let backlog = take_back_repeat_and_aurora();
+    let mut station = Station::take_over(SAVE_BEFORE_INBOX, outage, backlog)?;
     station.sleep_until(at(0, 9, 1))?;
     station.play(&by(ANN, "Aurora"), at(0, 9, 1))?;
     assert_eq!(
         news(&mut station),
         [
             "day 0 09:00 to all: Ann takes back Blizzard.",
-            "day 0 09:00 to Ann: Refused.",
-            "day 0 09:00 to Ann: Refused.",
+            "day 0 09:00 to Ann: Your message was refused: \
+                that's dated before messages were kept, so it may be a repeat.",
+            "day 0 09:00 to Ann: Your message was refused: \
+                that's dated before messages were kept, so it may be a repeat.",
             "day 0 09:01 to all: Ann plays Aurora.",
             "day 0 09:01 to all: Seat 3 has until day 0 09:31.",
             "day 0 09:01 to Seat 3: Will you respond to Aurora?",
@@ -147,9 +104,9 @@ fn an_earlier_builds_save_lets_in_no_play_up_to_its_latest_change() -> Result<()
 
 #[test]
 fn a_play_that_arrives_with_the_take_back_counts_unless_it_predates_the_card() -> Result<()> {
-    let (mut station, mistake) = blizzard(at(0, 9, 0))?;
+    let mut station = SHIFTS.blizzard()?;
     station.sleep_until(at(0, 9, 7))?;
-    station.take_back(ANN, mistake, at(0, 9, 5))?;
+    station.take_back(ANN, BLIZZARD, at(0, 9, 5))?;
     assert!(station.play(&by(ANN, "Flare"), at(0, 8, 59)).is_err());
     station.play(&by(ANN, "Aurora"), at(0, 9, 6))?;
     assert_eq!(
@@ -166,7 +123,7 @@ fn a_play_that_arrives_with_the_take_back_counts_unless_it_predates_the_card() -
 
 #[test]
 fn a_response_that_the_caller_overslept_counts_when_it_is_handled() -> Result<()> {
-    let (mut station, _) = blizzard(at(0, 9, 0))?;
+    let mut station = SHIFTS.blizzard()?;
     let turn = station.turn()?.unwrap().id;
     station.set_clock(at(0, 9, 45));
     station.respond(turn, &by(DI, "Tailwind"), at(0, 9, 20))?;
@@ -187,7 +144,7 @@ fn a_response_that_the_caller_overslept_counts_when_it_is_handled() -> Result<()
 #[test]
 fn a_secret_message_does_not_bring_a_late_pass_forward() -> Result<()> {
     for secret in ["nothing", "instruction", "pass"] {
-        let (mut station, _) = blizzard(at(0, 9, 0))?;
+        let mut station = SHIFTS.blizzard()?;
         let turn = station.turn()?.unwrap().id;
         if secret != "nothing" {
             station.set_clock(at(0, 9, 32));
@@ -213,16 +170,12 @@ fn a_secret_message_does_not_bring_a_late_pass_forward() -> Result<()> {
     Ok(())
 }
 
-/// Ann has played a Blizzard at 11:00, so Di's turn and then hers exactly fill their free hours.
-fn blizzard_at_eleven() -> Result<Station> {
-    let mut station = idle_until(at(0, 11, 0))?;
-    station.play(&by(ANN, "Blizzard"), at(0, 11, 0))?;
-    Ok(station)
-}
+/// After the Blizzard, Di's turn and then Ann's exactly fill their free hours.
+const TIGHT_FIT: Table = Table { blizzard_at: 11, ..SHIFTS };
 
 #[test]
 fn a_timer_that_is_five_seconds_late_keeps_the_round_to_the_outlook() -> Result<()> {
-    let mut station = blizzard_at_eleven()?;
+    let mut station = TIGHT_FIT.blizzard()?;
     let outlook =
         [(DI, at(0, 11, 30)), (ANN, at(0, 12, 0)), (CY, at(0, 16, 30)), (BOB, at(1, 0, 30))];
     for (seat, deadline) in outlook {
@@ -245,7 +198,7 @@ fn a_timer_that_is_five_seconds_late_keeps_the_round_to_the_outlook() -> Result<
 
 #[test]
 fn after_a_timer_that_is_six_seconds_late_the_next_turn_begins_then() -> Result<()> {
-    let mut station = blizzard_at_eleven()?;
+    let mut station = TIGHT_FIT.blizzard()?;
     station.wake(at(0, 11, 30) + 6 * SECOND)?;
     assert_eq!(station.turn()?.unwrap().seat, CY);
     Ok(())
@@ -253,31 +206,31 @@ fn after_a_timer_that_is_six_seconds_late_the_next_turn_begins_then() -> Result<
 
 #[test]
 fn the_next_turn_never_begins_before_the_latest_change() -> Result<()> {
-    let (mut station, _) = blizzard(at(0, 9, 0))?;
+    let mut station = SHIFTS.blizzard()?;
     station.set_clock(at(0, 9, 30) + 2 * SECOND);
-    station.set_schedule(BOB, &rota(BOB), at(0, 9, 30) + 2 * SECOND)?;
+    station.set_schedule(BOB, &SHIFTS.rota(BOB), at(0, 9, 30) + 2 * SECOND)?;
     station.wake(at(0, 9, 30) + 4 * SECOND)?;
     assert_eq!(station.alarm()?, Some(at(0, 10, 0) + 2 * SECOND));
 
-    let (before, _) = blizzard(at(0, 9, 0))?;
+    let before = SHIFTS.blizzard()?;
     let station = power_cut(&before, at(0, 9, 30), at(0, 9, 30) + 3 * SECOND, Backlog::default())?;
     assert_eq!(station.alarm()?, Some(at(0, 10, 0) + 3 * SECOND));
     Ok(())
 }
 
-fn rota_with_a_shift(seat: usize, from: SystemTime, until: SystemTime) -> Schedule {
-    Schedule { shifts: vec![Period { from, until }], ..rota(seat) }
-}
-
 #[test]
 fn a_schedule_that_crosses_with_a_pass_counts_and_an_older_one_does_not() -> Result<()> {
-    let (mut station, _) = blizzard(at(0, 9, 0))?;
+    let mut station = SHIFTS.blizzard()?;
     station.sleep_until(at(0, 9, 31))?;
     station.sent.clear();
-    station.set_schedule(ANN, &rota_with_a_shift(ANN, at(0, 9, 30), at(0, 12, 0)), at(0, 9, 29))?;
+    station.set_schedule(
+        ANN,
+        &SHIFTS.rota_with_a_shift(ANN, at(0, 9, 30), at(0, 12, 0)),
+        at(0, 9, 29),
+    )?;
 
     station.sleep_until(at(0, 9, 32))?;
-    assert!(station.set_schedule(ANN, &rota(ANN), at(0, 9, 10)).is_err());
+    assert!(station.set_schedule(ANN, &SHIFTS.rota(ANN), at(0, 9, 10)).is_err());
     assert_eq!(news(&mut station), ["day 0 09:31 to all: Ann has until day 1 08:29."]);
     assert_eq!(station.alarm()?, Some(at(1, 8, 29)));
     Ok(())
@@ -285,9 +238,13 @@ fn a_schedule_that_crosses_with_a_pass_counts_and_an_older_one_does_not() -> Res
 
 #[test]
 fn a_schedule_with_a_past_date_gives_back_no_time() -> Result<()> {
-    let (mut station, _) = blizzard(at(0, 9, 0))?;
+    let mut station = SHIFTS.blizzard()?;
     station.sleep_until(at(0, 9, 29))?;
-    station.set_schedule(DI, &rota_with_a_shift(DI, at(0, 9, 0), at(0, 9, 29)), at(0, 9, 0))?;
+    station.set_schedule(
+        DI,
+        &SHIFTS.rota_with_a_shift(DI, at(0, 9, 0), at(0, 9, 29)),
+        at(0, 9, 0),
+    )?;
     assert_eq!(station.alarm()?, Some(at(0, 9, 30)));
     Ok(())
 }
@@ -295,7 +252,7 @@ fn a_schedule_with_a_past_date_gives_back_no_time() -> Result<()> {
 #[test]
 fn an_old_or_repeated_instruction_does_not_replace_a_newer_one() -> Result<()> {
     let (ask, pass) = (Instruction::AlwaysAsk, Instruction::PassUnless(vec![]));
-    let (mut before, _) = blizzard(at(0, 9, 0))?;
+    let mut before = SHIFTS.blizzard()?;
     before.set_instruction(ANN, &ask, at(0, 9, 0))?;
     let mut station = power_cut(&before, at(0, 9, 5), at(0, 9, 10), Backlog::default())?;
     station.sent.clear();
@@ -332,12 +289,12 @@ fn an_earlier_builds_save_lets_in_no_schedule_or_instruction_up_to_its_latest_ch
     let (latest, tick) = (at(0, 9, 0), Duration::from_micros(1));
     for until in [latest, at(0, 11, 0)] {
         let outage = Period { from: latest, until };
-        let first = Station::take_over(EARLIER_SAVE, outage, Backlog::default())?;
+        let first = Station::take_over(SAVE_BEFORE_INBOX, outage, Backlog::default())?;
         let second = power_cut(&first, until, until, Backlog::default())?;
         for mut station in [first, second] {
             for (dated, counts) in [(latest - tick, false), (latest, false), (latest + tick, true)]
             {
-                assert_eq!(station.set_schedule(CY, &rota(CY), dated).is_ok(), counts);
+                assert_eq!(station.set_schedule(CY, &SHIFTS.rota(CY), dated).is_ok(), counts);
                 let outcome = station.set_instruction(CY, &Instruction::AlwaysAsk, dated);
                 assert_eq!(outcome.is_ok(), counts);
             }

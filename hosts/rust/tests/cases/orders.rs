@@ -1,38 +1,18 @@
 //! Choosing the order and asking for the outlook, at a table of three shifts.
-use std::time::Duration;
+use station::{at, Backlog, Result, Station, ANN, BOB, CY};
+use stet_referee::{Instruction, Order, Schedule};
 
-use station::{at, card, daily, day_and_time, name_of, Backlog, Result, Station, ANN, BOB, CY};
-use stet_referee::{Instruction, Order, Period, Schedule, Target};
+use crate::helpers::*;
 
-const DI: usize = 3;
-
-/// It's 09:00 on day 0, and the game began an hour ago.
-fn idle() -> Result<Station> {
-    let schedules = [8, 0, 16, 8].map(|from| Schedule::with_defaults(daily(from, from + 4, 30)));
-    let mut station = Station::new(&schedules, Duration::from_secs(30 * 60), at(0, 8, 0))?;
-    station.sleep_until(at(0, 9, 0))?;
-    Ok(station)
-}
-
-fn blizzard_by_hours() -> Result<Station> {
-    let mut station = idle()?;
-    station.set_order(Order::ByHours, at(0, 8, 0))?;
-    station.play(&card(ANN, "Blizzard", Target::Player(CY)), at(0, 9, 0))?;
-    Ok(station)
-}
-
-/// Returns the messages that were sent since it was last called.
-fn news(station: &mut Station) -> Vec<String> {
-    let lines = station.sent.drain(..).map(|message| {
-        let to = message.to.map_or("all".into(), name_of);
-        format!("{} to {to}: {}", day_and_time(message.at), message.text)
-    });
-    lines.collect()
+fn idle_by_seat() -> Result<Station> {
+    Table { order: Order::BySeat, ..SHIFTS }.idle_until(at(0, 9, 0))
 }
 
 #[test]
 fn a_round_by_hours_goes_as_the_outlook_said() -> Result<()> {
-    let mut station = blizzard_by_hours()?;
+    let mut station = idle_by_seat()?;
+    station.set_order(Order::ByHours, at(0, 8, 0))?;
+    station.play(&by(ANN, "Blizzard"), at(0, 9, 0))?;
     station.send_outlook(BOB)?;
     station.sleep_until(at(1, 1, 0))?;
     station.send_outlook(CY)?;
@@ -64,7 +44,7 @@ fn a_round_by_hours_goes_as_the_outlook_said() -> Result<()> {
 
 #[test]
 fn asking_for_the_outlook_changes_nothing_and_shows_no_secret() -> Result<()> {
-    let (silent, mut secretive) = (blizzard_by_hours()?, blizzard_by_hours()?);
+    let (silent, mut secretive) = (SHIFTS.blizzard()?, SHIFTS.blizzard()?);
     secretive.pass(secretive.turn()?.unwrap().id, DI)?;
     secretive.set_instruction(CY, &Instruction::PassUnless(vec![]), at(0, 9, 0))?;
 
@@ -85,7 +65,7 @@ fn asking_for_the_outlook_changes_nothing_and_shows_no_secret() -> Result<()> {
 
 #[test]
 fn only_a_change_of_order_is_announced_and_its_date_never_moves_the_clock() -> Result<()> {
-    let mut station = idle()?;
+    let mut station = idle_by_seat()?;
     station.set_order(Order::BySeat, at(0, 8, 10))?;
     station.set_order(Order::ByHours, at(0, 8, 30))?;
     let error = station.set_order(Order::BySeat, at(0, 8, 20)).unwrap_err();
@@ -101,8 +81,7 @@ fn only_a_change_of_order_is_announced_and_its_date_never_moves_the_clock() -> R
 
 #[test]
 fn the_order_can_not_be_chosen_during_a_round() -> Result<()> {
-    let mut station = blizzard_by_hours()?;
-    station.sent.clear();
+    let mut station = SHIFTS.blizzard()?;
     let error = station.set_order(Order::BySeat, at(0, 9, 0)).unwrap_err();
     assert_eq!(error.to_string(), "the pile isn't empty, so the order of turns can't be chosen");
     assert!(station.sent.is_empty());
@@ -117,13 +96,12 @@ fn choices_that_waited_out_an_outage_count_oldest_first_and_before_a_waiting_pla
             (BOB, Order::BySeat, at(0, 9, 20)),
             (CY, Order::BySeat, at(0, 7, 0)),
         ],
-        schedules: vec![(BOB, Schedule::with_defaults(daily(0, 4, 30)), at(0, 10, 30))],
-        plays: vec![(card(ANN, "Blizzard", Target::Player(CY)), at(0, 10, 0))],
+        schedules: vec![(BOB, SHIFTS.rota(BOB), at(0, 10, 30))],
+        plays: vec![(by(ANN, "Blizzard"), at(0, 10, 0))],
         ..Backlog::default()
     };
-    let outage = Period { from: at(0, 9, 0), until: at(0, 11, 0) };
     assert_eq!(
-        news(&mut Station::take_over(&idle()?.save()?, outage, backlog)?),
+        news(&mut power_cut(&idle_by_seat()?, at(0, 9, 0), at(0, 11, 0), backlog)?),
         [
             "day 0 11:00 to Cy: Your message was refused: \
                 that time is before the game's latest change.",
