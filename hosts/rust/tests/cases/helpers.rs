@@ -33,6 +33,26 @@ pub const SHIFTS: Table = Table {
     blizzard_at: 9,
 };
 
+/// Three players who are all free by day. After the Blizzard, Bob has until 09:30 on day 0.
+pub const DAYTIME: Table = Table {
+    free: &[(8, 20), (8, 20), (8, 20)],
+    days: 30,
+    order: Order::BySeat,
+    first_day: 0,
+    begins_at: 9,
+    blizzard_at: 9,
+};
+
+/// Three players who are never free together. After the Blizzard, Bob has until 14:30 on day 1.
+pub const FAR_APART: Table = Table {
+    free: &[(7, 9), (14, 17), (23, 26)],
+    days: 7,
+    order: Order::BySeat,
+    first_day: 1,
+    begins_at: 8,
+    blizzard_at: 8,
+};
+
 impl Table {
     pub fn rota(&self, seat: usize) -> Schedule {
         let (from, until) = self.free[seat];

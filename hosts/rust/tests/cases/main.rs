@@ -2,5 +2,7 @@
 mod helpers;
 
 mod latecomers;
+mod mishaps;
 mod orders;
 mod take_backs;
+mod three_players;

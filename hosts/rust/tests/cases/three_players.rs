@@ -1,26 +1,9 @@
-use std::time::{Duration, SystemTime};
+use std::time::Duration;
 
 use station::{at, card, daily, Backlog, Message, Result, Station, ANN, BOB, CY};
 use stet_referee::{stet, Instruction, Period, Referee, Refusal, Schedule, Target};
 
-const ALLOWANCE: Duration = Duration::from_secs(30 * 60);
-
-fn schedules() -> [Schedule; 3] {
-    [(7, 9), (14, 17), (23, 26)].map(|(from, until)| Schedule::with_defaults(daily(from, until, 7)))
-}
-
-/// Ann has aimed a Blizzard at Cy, and Bob has until 14:30.
-fn blizzard() -> Result<Station> {
-    let now = at(1, 8, 0);
-    let mut station = Station::new(&schedules(), ALLOWANCE, now)?;
-    station.play(&card(ANN, "Blizzard", Target::Player(CY)), now)?;
-    Ok(station)
-}
-
-/// The station goes down in Bob's turn, and comes back at noon on day 3.
-fn after_a_power_cut(from: SystemTime, backlog: Backlog) -> Result<Station> {
-    Station::take_over(&blizzard()?.save()?, Period { from, until: at(3, 12, 0) }, backlog)
-}
+use crate::helpers::*;
 
 /// Plays to the end, and returns every message that Bob's opponents get.
 fn seen_by_others(mut station: Station) -> Result<Vec<Message>> {
@@ -30,20 +13,20 @@ fn seen_by_others(mut station: Station) -> Result<Vec<Message>> {
 
 #[test]
 fn the_others_get_the_same_messages_however_bob_passes() -> Result<()> {
-    let by_silence = seen_by_others(blizzard()?)?;
+    let by_silence = seen_by_others(FAR_APART.blizzard()?)?;
     assert_eq!(by_silence.last().unwrap().text, "Blizzard resolves.");
 
-    let mut by_hand = blizzard()?;
+    let mut by_hand = FAR_APART.blizzard()?;
     by_hand.pass(by_hand.turn()?.unwrap().id, BOB)?;
     by_hand.wake(at(1, 14, 29))?;
     assert_eq!(seen_by_others(by_hand)?, by_silence);
 
-    let mut by_instruction = blizzard()?;
+    let mut by_instruction = FAR_APART.blizzard()?;
     by_instruction.set_instruction(BOB, &Instruction::PassUnless(vec![]), at(1, 8, 0))?;
     by_instruction.wake(at(1, 14, 29))?;
     assert_eq!(seen_by_others(by_instruction)?, by_silence);
 
-    let mut after_the_alarm = blizzard()?;
+    let mut after_the_alarm = FAR_APART.blizzard()?;
     after_the_alarm.set_instruction(BOB, &Instruction::PassUnless(vec![]), at(1, 14, 40))?;
     assert_eq!(seen_by_others(after_the_alarm)?, by_silence);
     Ok(())
@@ -51,7 +34,7 @@ fn the_others_get_the_same_messages_however_bob_passes() -> Result<()> {
 
 #[test]
 fn a_player_who_withdraws_an_instruction_is_asked_at_once() -> Result<()> {
-    let mut station = blizzard()?;
+    let mut station = FAR_APART.blizzard()?;
     station.set_instruction(CY, &Instruction::PassUnless(vec![]), at(1, 8, 0))?;
     station.sleep_until(at(1, 23, 5))?;
     assert!(station.sent.iter().all(|message| message.to != Some(CY)));
@@ -63,7 +46,8 @@ fn a_player_who_withdraws_an_instruction_is_asked_at_once() -> Result<()> {
 
 #[test]
 fn a_game_survives_a_power_cut_of_two_days() -> Result<()> {
-    let station = after_a_power_cut(at(1, 14, 30), Backlog::default())?;
+    let before = FAR_APART.blizzard()?;
+    let station = power_cut(&before, at(1, 14, 30), at(3, 12, 0), Backlog::default())?;
     assert_eq!(station.referee.passed()?, [BOB]);
     assert_eq!(station.alarm()?, Some(at(3, 23, 30)));
 
@@ -74,7 +58,8 @@ fn a_game_survives_a_power_cut_of_two_days() -> Result<()> {
 
 #[test]
 fn an_alarm_that_was_missed_costs_the_next_player_no_time() -> Result<()> {
-    let mut station = after_a_power_cut(at(1, 14, 30), Backlog::default())?;
+    let before = FAR_APART.blizzard()?;
+    let mut station = power_cut(&before, at(1, 14, 30), at(3, 12, 0), Backlog::default())?;
     station.sleep_until(at(3, 13, 0))?;
     assert_eq!(station.referee.passed()?, [BOB]);
     assert_eq!(station.alarm()?, Some(at(3, 23, 30)));
@@ -84,9 +69,10 @@ fn an_alarm_that_was_missed_costs_the_next_player_no_time() -> Result<()> {
 
 #[test]
 fn a_schedule_that_arrives_after_a_missed_alarm_does_not_stop_the_game() -> Result<()> {
-    let schedules = vec![(ANN, schedules()[ANN].clone(), at(1, 15, 0))];
-    let mut station =
-        after_a_power_cut(at(1, 14, 30), Backlog { schedules, ..Backlog::default() })?;
+    let schedules = vec![(ANN, FAR_APART.rota(ANN), at(1, 15, 0))];
+    let backlog = Backlog { schedules, ..Backlog::default() };
+    let before = FAR_APART.blizzard()?;
+    let mut station = power_cut(&before, at(1, 14, 30), at(3, 12, 0), backlog)?;
     station.sleep_until(at(3, 13, 0))?;
     assert_eq!(station.referee.passed()?, [BOB]);
     Ok(())
@@ -94,8 +80,10 @@ fn a_schedule_that_arrives_after_a_missed_alarm_does_not_stop_the_game() -> Resu
 
 #[test]
 fn a_response_that_waited_out_an_outage_costs_the_next_player_no_time() -> Result<()> {
-    let responses = vec![(blizzard()?.turn()?.unwrap().id, card(BOB, "Flare", Target::Player(CY)))];
-    let mut station = after_a_power_cut(at(1, 14, 5), Backlog { responses, ..Backlog::default() })?;
+    let before = FAR_APART.blizzard()?;
+    let responses = vec![(before.turn()?.unwrap().id, by(BOB, "Flare"))];
+    let backlog = Backlog { responses, ..Backlog::default() };
+    let mut station = power_cut(&before, at(1, 14, 5), at(3, 12, 0), backlog)?;
     station.sleep_until(at(3, 13, 0))?;
     assert_eq!(station.referee.pile()?.len(), 2);
     assert_eq!(station.alarm()?, Some(at(3, 23, 30)));
@@ -104,10 +92,11 @@ fn a_response_that_waited_out_an_outage_costs_the_next_player_no_time() -> Resul
 
 #[test]
 fn a_shift_that_was_held_up_by_an_outage_gives_back_no_time_that_had_run() -> Result<()> {
-    let shifts = vec![Period { from: at(1, 14, 10), until: at(3, 0, 0) }];
-    let schedules = vec![(BOB, Schedule { free: daily(14, 17, 7), shifts }, at(1, 14, 10))];
-    let mut station =
-        after_a_power_cut(at(1, 14, 20), Backlog { schedules, ..Backlog::default() })?;
+    let called_out = FAR_APART.rota_with_a_shift(BOB, at(1, 14, 10), at(3, 0, 0));
+    let schedules = vec![(BOB, called_out, at(1, 14, 10))];
+    let backlog = Backlog { schedules, ..Backlog::default() };
+    let before = FAR_APART.blizzard()?;
+    let mut station = power_cut(&before, at(1, 14, 20), at(3, 12, 0), backlog)?;
     station.sleep_until(at(3, 13, 0))?;
     assert_eq!(station.alarm()?, Some(at(3, 14, 10)));
     Ok(())
@@ -115,10 +104,10 @@ fn a_shift_that_was_held_up_by_an_outage_gives_back_no_time_that_had_run() -> Re
 
 #[test]
 fn a_schedule_that_was_held_up_does_not_replace_a_newer_one() -> Result<()> {
-    let mut station = blizzard()?;
+    let mut station = FAR_APART.blizzard()?;
     station.sleep_until(at(1, 10, 0))?;
     station.set_schedule(BOB, &Schedule::with_defaults(daily(18, 20, 7)), at(1, 10, 0))?;
-    let error = station.set_schedule(BOB, &schedules()[BOB], at(1, 9, 0)).unwrap_err();
+    let error = station.set_schedule(BOB, &FAR_APART.rota(BOB), at(1, 9, 0)).unwrap_err();
     assert_eq!(error.to_string(), "that's dated before the one that's in force");
     assert_eq!(station.alarm()?, Some(at(1, 18, 30)));
     Ok(())
@@ -126,9 +115,9 @@ fn a_schedule_that_was_held_up_does_not_replace_a_newer_one() -> Result<()> {
 
 #[test]
 fn a_repeat_of_a_play_is_refused_if_it_has_its_first_date() -> Result<()> {
-    let mut station = blizzard()?;
+    let mut station = FAR_APART.blizzard()?;
     station.sleep_until(at(3, 0, 0))?;
-    let error = station.play(&card(ANN, "Blizzard", Target::Player(CY)), at(1, 8, 0)).unwrap_err();
+    let error = station.play(&by(ANN, "Blizzard"), at(1, 8, 0)).unwrap_err();
     assert_eq!(error.to_string(), "that's dated before the latest card was played or resolved");
     Ok(())
 }
@@ -146,7 +135,7 @@ fn a_fourth_player_gets_their_turn() -> Result<()> {
 
 #[test]
 fn a_save_with_a_flipped_bit_is_refused() -> Result<()> {
-    let saved = blizzard()?.referee.save()?;
+    let saved = FAR_APART.blizzard()?.referee.save()?;
     for bit in 0..saved.len() * 8 {
         let mut damaged = saved.clone();
         damaged[bit / 8] ^= 1 << (bit % 8);
@@ -157,7 +146,7 @@ fn a_save_with_a_flipped_bit_is_refused() -> Result<()> {
 
 #[test]
 fn a_refusal_arrives_as_its_own_type() -> Result<()> {
-    let mut station = blizzard()?;
+    let mut station = FAR_APART.blizzard()?;
     let turn = station.turn()?.unwrap().id;
     let flare = card(CY, "Flare", Target::Player(ANN));
     let error = station.referee.respond(turn, &flare, at(1, 9, 0)).unwrap_err();
@@ -169,12 +158,12 @@ fn a_refusal_arrives_as_its_own_type() -> Result<()> {
 #[test]
 fn a_bad_argument_is_rejected_and_the_game_goes_on() -> Result<()> {
     let now = at(1, 9, 0);
-    let alone = Referee::new(&schedules()[..1], ALLOWANCE.into(), now).err().unwrap();
+    let alone = Referee::new(&FAR_APART.rotas()[..1], ALLOWANCE.into(), now).err().unwrap();
     assert!(alone.to_string().contains("a game needs at least two players"));
-    let hasty = Referee::new(&schedules(), Duration::ZERO.into(), now).err().unwrap();
+    let hasty = Referee::new(&FAR_APART.rotas(), Duration::ZERO.into(), now).err().unwrap();
     assert!(hasty.to_string().contains("the allowance has to be more than no time"));
 
-    let mut station = blizzard()?;
+    let mut station = FAR_APART.blizzard()?;
     let backward = Schedule::with_defaults(vec![Period { from: at(1, 23, 0), until: at(1, 2, 0) }]);
     let error = station.set_schedule(BOB, &backward, now).unwrap_err();
     assert!(error.to_string().contains("a period can't end before it begins"));
