@@ -33,6 +33,8 @@ pub const SHIFTS: Table = Table {
     blizzard_at: 9,
 };
 
+pub const SHIFTS_BY_SEAT: Table = Table { order: Order::BySeat, ..SHIFTS };
+
 /// Three players who are all free by day. After the Blizzard, Bob has until 09:30 on day 0.
 pub const DAYTIME: Table = Table {
     free: &[(8, 20), (8, 20), (8, 20)],
@@ -100,6 +102,12 @@ pub fn power_cut(
     backlog: Backlog,
 ) -> Result<Station> {
     Station::take_over(&station.save()?, Period { from, until }, backlog)
+}
+
+/// Ann's take-back of the Blizzard at `SHIFTS`, and two plays of hers with the same date as it.
+pub fn take_back_repeat_and_aurora() -> Backlog {
+    let plays = ["Blizzard", "Aurora"].map(|name| (by(ANN, name), at(0, 9, 0))).into();
+    Backlog { take_backs: vec![(ANN, BLIZZARD)], plays, ..Backlog::default() }
 }
 
 /// Returns all that the station has sent since this was last called.

@@ -10,35 +10,6 @@ use crate::helpers::*;
 const SAVE_BEFORE_INBOX: &[u8] = include_bytes!("before_inbox.save");
 
 #[test]
-fn no_waiting_repeat_beats_the_card_that_was_meant() -> Result<()> {
-    let (fast, again) = (at(0, 9, 0) + SECOND, at(0, 9, 0) + 2 * SECOND);
-    let mut before = SHIFTS.idle_until(at(0, 9, 0))?;
-    before.play(&by(ANN, "Blizzard"), fast)?;
-    before.sleep_until(again)?;
-    let error = before.play(&by(ANN, "Blizzard"), again).unwrap_err();
-    assert!(error.to_string().starts_with("the pile isn't empty"));
-
-    let plays = vec![
-        (by(ANN, "Blizzard"), fast),
-        (by(ANN, "Blizzard"), again),
-        (by(ANN, "Aurora"), at(0, 9, 7)),
-    ];
-    let backlog = Backlog { take_backs: vec![(ANN, BLIZZARD)], plays, ..Backlog::default() };
-    assert_eq!(
-        news(&mut power_cut(&before, at(0, 9, 5), at(0, 11, 0), backlog)?),
-        [
-            "day 0 11:00 to all: Ann takes back Blizzard.",
-            "day 0 11:00 to Ann: Your message was refused: that's a repeat of an earlier message.",
-            "day 0 11:00 to Ann: Your message was refused: that's a repeat of an earlier message.",
-            "day 0 11:00 to all: Ann plays Aurora.",
-            "day 0 11:00 to all: Seat 3 has until day 0 11:30.",
-            "day 0 11:00 to Seat 3: Will you respond to Aurora?",
-        ]
-    );
-    Ok(())
-}
-
-#[test]
 fn a_repeat_that_arrives_in_the_same_instant_is_refused() -> Result<()> {
     let now = at(0, 9, 0);
     let mut station = SHIFTS.blizzard()?;
@@ -49,28 +20,6 @@ fn a_repeat_that_arrives_in_the_same_instant_is_refused() -> Result<()> {
         news(&mut station),
         [
             "day 0 09:00 to all: Ann takes back Blizzard.",
-            "day 0 09:00 to all: Ann plays Aurora.",
-            "day 0 09:00 to all: Seat 3 has until day 0 09:30.",
-            "day 0 09:00 to Seat 3: Will you respond to Aurora?",
-        ]
-    );
-    Ok(())
-}
-
-fn take_back_repeat_and_aurora() -> Backlog {
-    let plays = ["Blizzard", "Aurora"].map(|name| (by(ANN, name), at(0, 9, 0))).into();
-    Backlog { take_backs: vec![(ANN, BLIZZARD)], plays, ..Backlog::default() }
-}
-
-#[test]
-fn a_repeat_is_refused_after_an_outage_that_took_no_time() -> Result<()> {
-    let now = at(0, 9, 0);
-    let before = SHIFTS.blizzard()?;
-    assert_eq!(
-        news(&mut power_cut(&before, now, now, take_back_repeat_and_aurora())?),
-        [
-            "day 0 09:00 to all: Ann takes back Blizzard.",
-            "day 0 09:00 to Ann: Your message was refused: that's a repeat of an earlier message.",
             "day 0 09:00 to all: Ann plays Aurora.",
             "day 0 09:00 to all: Seat 3 has until day 0 09:30.",
             "day 0 09:00 to Seat 3: Will you respond to Aurora?",

@@ -8,46 +8,6 @@ use crate::helpers::*;
 const SAVE_BEFORE_OUTAGES: &[u8] = include_bytes!("blizzard.save");
 
 #[test]
-fn a_power_cut_does_not_cost_bob_his_turn() -> Result<()> {
-    let before = DAYTIME.blizzard()?;
-    let mut station = power_cut(&before, at(0, 9, 0), at(0, 11, 0), Backlog::default())?;
-    station.wake(at(0, 11, 29))?;
-    assert_eq!(
-        news(&mut station),
-        [
-            "day 0 11:00 to all: Bob has until day 0 11:30.",
-            "day 0 11:00 to Bob: Will you respond to Blizzard?",
-        ]
-    );
-    assert_eq!(station.turn()?.unwrap().id, before.turn()?.unwrap().id);
-
-    station.sleep_until(at(0, 11, 30))?;
-    assert_eq!(
-        news(&mut station),
-        [
-            "day 0 11:30 to all: Bob passes.",
-            "day 0 11:30 to all: Cy has until day 0 12:00.",
-            "day 0 11:30 to Cy: Will you respond to Blizzard?",
-        ]
-    );
-    Ok(())
-}
-
-#[test]
-fn a_turn_that_ran_out_before_a_power_cut_ends_with_no_question() -> Result<()> {
-    let before = DAYTIME.blizzard()?;
-    assert_eq!(
-        news(&mut power_cut(&before, at(0, 9, 30), at(0, 11, 0), Backlog::default())?),
-        [
-            "day 0 11:00 to all: Bob passes.",
-            "day 0 11:00 to all: Cy has until day 0 11:30.",
-            "day 0 11:00 to Cy: Will you respond to Blizzard?",
-        ]
-    );
-    Ok(())
-}
-
-#[test]
 fn a_power_cut_does_not_show_how_bob_passed() -> Result<()> {
     let (silent, mut by_hand, mut by_instruction) =
         (DAYTIME.blizzard()?, DAYTIME.blizzard()?, DAYTIME.blizzard()?);
@@ -73,68 +33,6 @@ fn a_power_cut_does_not_show_how_bob_passed() -> Result<()> {
 }
 
 #[test]
-fn schedules_that_waited_out_a_power_cut_are_accepted_in_any_order() -> Result<()> {
-    let bobs = (BOB, DAYTIME.rota_with_a_shift(BOB, at(0, 11, 0), at(0, 12, 0)), at(0, 10, 0));
-    for schedules in [vec![bobs.clone()], vec![(CY, DAYTIME.rota(CY), at(0, 10, 30)), bobs]] {
-        let backlog = Backlog { schedules, ..Backlog::default() };
-        assert_eq!(
-            news(&mut power_cut(&DAYTIME.blizzard()?, at(0, 9, 10), at(0, 11, 0), backlog)?),
-            [
-                "day 0 11:00 to all: Bob has until day 0 12:20.",
-                "day 0 11:00 to Bob: Will you respond to Blizzard?",
-            ]
-        );
-    }
-    Ok(())
-}
-
-#[test]
-fn a_waiting_response_beats_a_pass_that_is_due_and_bad_reports_hold_nothing_up() -> Result<()> {
-    let before = DAYTIME.blizzard()?;
-    let response = (before.turn()?.unwrap().id, card(BOB, "Flare", Target::Player(ANN)));
-    let backlog = Backlog {
-        schedules: vec![(ANN, DAYTIME.rota(ANN), at(0, 8, 0))],
-        responses: vec![response.clone(), response],
-        plays: vec![(card(ANN, "Aurora", Target::Player(BOB)), at(0, 10, 0))],
-        ..Backlog::default()
-    };
-    assert_eq!(
-        news(&mut power_cut(&before, at(0, 9, 30), at(0, 11, 0), backlog)?),
-        [
-            "day 0 11:00 to Ann: Your message was refused: \
-                that's dated before the one that's in force.",
-            "day 0 11:00 to all: Bob responds with Flare.",
-            "day 0 11:00 to all: Cy has until day 0 11:30.",
-            "day 0 11:00 to Cy: Will you respond to Flare?",
-            "day 0 11:00 to Bob: Your message was refused: that turn isn't the one in progress.",
-            "day 0 11:00 to Ann: Your message was refused: \
-                the pile isn't empty, so a card can only be played as a response.",
-        ]
-    );
-    Ok(())
-}
-
-#[test]
-fn a_play_that_waited_out_a_power_cut_counts_unless_it_is_a_repeat() -> Result<()> {
-    let mut before = DAYTIME.blizzard()?;
-    before.sleep_until(at(0, 10, 30))?;
-    let plays = vec![(by(ANN, "Blizzard"), at(0, 9, 0)), (by(BOB, "Aurora"), at(0, 10, 40))];
-    let schedules = vec![(CY, DAYTIME.rota(CY), at(0, 10, 50))];
-    let backlog = Backlog { schedules, plays, ..Backlog::default() };
-    assert_eq!(
-        news(&mut power_cut(&before, at(0, 10, 30), at(0, 11, 0), backlog)?),
-        [
-            "day 0 11:00 to Ann: Your message was refused: \
-                that's dated before the latest card was played or resolved.",
-            "day 0 11:00 to all: Bob plays Aurora.",
-            "day 0 11:00 to all: Cy has until day 0 11:30.",
-            "day 0 11:00 to Cy: Will you respond to Aurora?",
-        ]
-    );
-    Ok(())
-}
-
-#[test]
 fn a_message_that_is_dated_a_year_ahead_counts_when_it_arrives() -> Result<()> {
     let mut station = DAYTIME.blizzard()?;
     station.sleep_until(at(0, 9, 10))?;
@@ -156,23 +54,6 @@ fn a_message_that_is_dated_a_year_ahead_counts_when_it_arrives() -> Result<()> {
         at(365, 9, 20),
     )?;
     assert_eq!(news(&mut station), ["day 0 09:20 to all: Cy has until day 0 10:20."]);
-    Ok(())
-}
-
-#[test]
-fn a_wrong_date_on_a_waiting_schedule_does_not_shut_out_the_others() -> Result<()> {
-    let schedules = vec![
-        (CY, DAYTIME.rota(CY), at(365, 9, 30)),
-        (BOB, DAYTIME.rota_with_a_shift(BOB, at(0, 11, 0), at(0, 12, 0)), at(0, 10, 0)),
-    ];
-    let backlog = Backlog { schedules, ..Backlog::default() };
-    assert_eq!(
-        news(&mut power_cut(&DAYTIME.blizzard()?, at(0, 9, 10), at(0, 11, 0), backlog)?),
-        [
-            "day 0 11:00 to all: Bob has until day 0 12:20.",
-            "day 0 11:00 to Bob: Will you respond to Blizzard?",
-        ]
-    );
     Ok(())
 }
 

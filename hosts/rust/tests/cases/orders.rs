@@ -1,16 +1,12 @@
 //! Choosing the order and asking for the outlook, at a table of three shifts.
-use station::{at, Backlog, Result, Station, ANN, BOB, CY};
+use station::{at, Result, ANN, BOB, CY};
 use stet_referee::{Instruction, Order, Schedule};
 
 use crate::helpers::*;
 
-fn idle_by_seat() -> Result<Station> {
-    Table { order: Order::BySeat, ..SHIFTS }.idle_until(at(0, 9, 0))
-}
-
 #[test]
 fn a_round_by_hours_goes_as_the_outlook_said() -> Result<()> {
-    let mut station = idle_by_seat()?;
+    let mut station = SHIFTS_BY_SEAT.idle_until(at(0, 9, 0))?;
     station.set_order(Order::ByHours, at(0, 8, 0))?;
     station.play(&by(ANN, "Blizzard"), at(0, 9, 0))?;
     station.send_outlook(BOB)?;
@@ -65,7 +61,7 @@ fn asking_for_the_outlook_changes_nothing_and_shows_no_secret() -> Result<()> {
 
 #[test]
 fn only_a_change_of_order_is_announced_and_its_date_never_moves_the_clock() -> Result<()> {
-    let mut station = idle_by_seat()?;
+    let mut station = SHIFTS_BY_SEAT.idle_until(at(0, 9, 0))?;
     station.set_order(Order::BySeat, at(0, 8, 10))?;
     station.set_order(Order::ByHours, at(0, 8, 30))?;
     let error = station.set_order(Order::BySeat, at(0, 8, 20)).unwrap_err();
@@ -85,31 +81,5 @@ fn the_order_can_not_be_chosen_during_a_round() -> Result<()> {
     let error = station.set_order(Order::BySeat, at(0, 9, 0)).unwrap_err();
     assert_eq!(error.to_string(), "the pile isn't empty, so the order of turns can't be chosen");
     assert!(station.sent.is_empty());
-    Ok(())
-}
-
-#[test]
-fn choices_that_waited_out_an_outage_count_oldest_first_and_before_a_waiting_play() -> Result<()> {
-    let backlog = Backlog {
-        orders: vec![
-            (ANN, Order::ByHours, at(0, 9, 40)),
-            (BOB, Order::BySeat, at(0, 9, 20)),
-            (CY, Order::BySeat, at(0, 7, 0)),
-        ],
-        schedules: vec![(BOB, SHIFTS.rota(BOB), at(0, 10, 30))],
-        plays: vec![(by(ANN, "Blizzard"), at(0, 10, 0))],
-        ..Backlog::default()
-    };
-    assert_eq!(
-        news(&mut power_cut(&idle_by_seat()?, at(0, 9, 0), at(0, 11, 0), backlog)?),
-        [
-            "day 0 11:00 to Cy: Your message was refused: \
-                that time is before the game's latest change.",
-            "day 0 11:00 to all: Turns now go by hours.",
-            "day 0 11:00 to all: Ann plays Blizzard.",
-            "day 0 11:00 to all: Seat 3 has until day 0 11:30.",
-            "day 0 11:00 to Seat 3: Will you respond to Blizzard?",
-        ]
-    );
     Ok(())
 }

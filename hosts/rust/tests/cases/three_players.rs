@@ -1,6 +1,6 @@
 use std::time::Duration;
 
-use station::{at, card, daily, Backlog, Message, Result, Station, ANN, BOB, CY};
+use station::{at, card, daily, Message, Result, Station, ANN, BOB, CY};
 use stet_referee::{stet, Instruction, Period, Referee, Refusal, Schedule, Target};
 
 use crate::helpers::*;
@@ -41,64 +41,6 @@ fn a_player_who_withdraws_an_instruction_is_asked_at_once() -> Result<()> {
 
     station.set_instruction(CY, &Instruction::AlwaysAsk, at(1, 23, 5))?;
     assert_eq!(station.sent.last().unwrap().to, Some(CY));
-    Ok(())
-}
-
-#[test]
-fn a_game_survives_a_power_cut_of_two_days() -> Result<()> {
-    let before = FAR_APART.blizzard()?;
-    let station = power_cut(&before, at(1, 14, 30), at(3, 12, 0), Backlog::default())?;
-    assert_eq!(station.referee.passed()?, [BOB]);
-    assert_eq!(station.alarm()?, Some(at(3, 23, 30)));
-
-    let error = Referee::restore(b"not a game").err().unwrap();
-    assert_eq!(error.to_string(), "those bytes aren't a saved game");
-    Ok(())
-}
-
-#[test]
-fn an_alarm_that_was_missed_costs_the_next_player_no_time() -> Result<()> {
-    let before = FAR_APART.blizzard()?;
-    let mut station = power_cut(&before, at(1, 14, 30), at(3, 12, 0), Backlog::default())?;
-    station.sleep_until(at(3, 13, 0))?;
-    assert_eq!(station.referee.passed()?, [BOB]);
-    assert_eq!(station.alarm()?, Some(at(3, 23, 30)));
-    assert!(station.sent.iter().all(|message| message.at == at(3, 12, 0)));
-    Ok(())
-}
-
-#[test]
-fn a_schedule_that_arrives_after_a_missed_alarm_does_not_stop_the_game() -> Result<()> {
-    let schedules = vec![(ANN, FAR_APART.rota(ANN), at(1, 15, 0))];
-    let backlog = Backlog { schedules, ..Backlog::default() };
-    let before = FAR_APART.blizzard()?;
-    let mut station = power_cut(&before, at(1, 14, 30), at(3, 12, 0), backlog)?;
-    station.sleep_until(at(3, 13, 0))?;
-    assert_eq!(station.referee.passed()?, [BOB]);
-    Ok(())
-}
-
-#[test]
-fn a_response_that_waited_out_an_outage_costs_the_next_player_no_time() -> Result<()> {
-    let before = FAR_APART.blizzard()?;
-    let responses = vec![(before.turn()?.unwrap().id, by(BOB, "Flare"))];
-    let backlog = Backlog { responses, ..Backlog::default() };
-    let mut station = power_cut(&before, at(1, 14, 5), at(3, 12, 0), backlog)?;
-    station.sleep_until(at(3, 13, 0))?;
-    assert_eq!(station.referee.pile()?.len(), 2);
-    assert_eq!(station.alarm()?, Some(at(3, 23, 30)));
-    Ok(())
-}
-
-#[test]
-fn a_shift_that_was_held_up_by_an_outage_gives_back_no_time_that_had_run() -> Result<()> {
-    let called_out = FAR_APART.rota_with_a_shift(BOB, at(1, 14, 10), at(3, 0, 0));
-    let schedules = vec![(BOB, called_out, at(1, 14, 10))];
-    let backlog = Backlog { schedules, ..Backlog::default() };
-    let before = FAR_APART.blizzard()?;
-    let mut station = power_cut(&before, at(1, 14, 20), at(3, 12, 0), backlog)?;
-    station.sleep_until(at(3, 13, 0))?;
-    assert_eq!(station.alarm()?, Some(at(3, 14, 10)));
     Ok(())
 }
 
