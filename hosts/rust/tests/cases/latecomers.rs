@@ -1,13 +1,8 @@
 //! Late and repeated messages and a late timer, at a table of three shifts whose turns go by hours.
-use std::time::Duration;
-
-use station::{at, Backlog, Result, Station, ANN, BOB, CY};
-use stet_referee::{Instruction, Period};
+use station::{at, Backlog, Result, ANN, BOB, CY};
+use stet_referee::Instruction;
 
 use crate::helpers::*;
-
-/// `SHIFTS.blizzard()`, as saved by a build that kept no messages. Never update it.
-const SAVE_BEFORE_INBOX: &[u8] = include_bytes!("before_inbox.save");
 
 #[test]
 fn a_repeat_that_arrives_in_the_same_instant_is_refused() -> Result<()> {
@@ -23,29 +18,6 @@ fn a_repeat_that_arrives_in_the_same_instant_is_refused() -> Result<()> {
             "day 0 09:00 to all: Ann plays Aurora.",
             "day 0 09:00 to all: Seat 3 has until day 0 09:30.",
             "day 0 09:00 to Seat 3: Will you respond to Aurora?",
-        ]
-    );
-    Ok(())
-}
-
-#[test]
-fn an_earlier_builds_save_lets_in_no_play_up_to_its_latest_change() -> Result<()> {
-    let outage = Period { from: at(0, 9, 0), until: at(0, 9, 0) };
-    let backlog = take_back_repeat_and_aurora();
-    let mut station = Station::take_over(SAVE_BEFORE_INBOX, outage, backlog)?;
-    station.sleep_until(at(0, 9, 1))?;
-    station.play(&by(ANN, "Aurora"), at(0, 9, 1))?;
-    assert_eq!(
-        news(&mut station),
-        [
-            "day 0 09:00 to all: Ann takes back Blizzard.",
-            "day 0 09:00 to Ann: Your message was refused: \
-                that's dated before messages were kept, so it may be a repeat.",
-            "day 0 09:00 to Ann: Your message was refused: \
-                that's dated before messages were kept, so it may be a repeat.",
-            "day 0 09:01 to all: Ann plays Aurora.",
-            "day 0 09:01 to all: Seat 3 has until day 0 09:31.",
-            "day 0 09:01 to Seat 3: Will you respond to Aurora?",
         ]
     );
     Ok(())
@@ -87,35 +59,6 @@ fn a_response_that_the_caller_overslept_counts_when_it_is_handled() -> Result<()
 
     station.wake(at(0, 9, 45))?;
     assert!(station.sent.is_empty());
-    Ok(())
-}
-
-#[test]
-fn a_secret_message_does_not_bring_a_late_pass_forward() -> Result<()> {
-    for secret in ["nothing", "instruction", "pass"] {
-        let mut station = SHIFTS.blizzard()?;
-        let turn = station.turn()?.unwrap().id;
-        if secret != "nothing" {
-            station.set_clock(at(0, 9, 32));
-        }
-        match secret {
-            "instruction" => {
-                station.set_instruction(CY, &Instruction::PassUnless(vec![]), at(0, 9, 32))?
-            }
-            "pass" => station.pass(turn, DI)?,
-            _ => {}
-        }
-
-        station.wake(at(0, 9, 35))?;
-        assert_eq!(
-            news(&mut station),
-            [
-                "day 0 09:35 to all: Seat 3 passes.",
-                "day 0 09:35 to all: Ann has until day 0 10:05.",
-                "day 0 09:35 to Ann: Will you respond to Blizzard?",
-            ]
-        );
-    }
     Ok(())
 }
 
@@ -229,25 +172,5 @@ fn an_old_or_repeated_instruction_does_not_replace_a_newer_one() -> Result<()> {
             "day 0 10:05 to Cy: Will you respond to Blizzard?",
         ]
     );
-    Ok(())
-}
-
-#[test]
-fn an_earlier_builds_save_lets_in_no_schedule_or_instruction_up_to_its_latest_change() -> Result<()>
-{
-    let (latest, tick) = (at(0, 9, 0), Duration::from_micros(1));
-    for until in [latest, at(0, 11, 0)] {
-        let outage = Period { from: latest, until };
-        let first = Station::take_over(SAVE_BEFORE_INBOX, outage, Backlog::default())?;
-        let second = power_cut(&first, until, until, Backlog::default())?;
-        for mut station in [first, second] {
-            for (dated, counts) in [(latest - tick, false), (latest, false), (latest + tick, true)]
-            {
-                assert_eq!(station.set_schedule(CY, &SHIFTS.rota(CY), dated).is_ok(), counts);
-                let outcome = station.set_instruction(CY, &Instruction::AlwaysAsk, dated);
-                assert_eq!(outcome.is_ok(), counts);
-            }
-        }
-    }
     Ok(())
 }

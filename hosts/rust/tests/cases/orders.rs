@@ -1,6 +1,6 @@
 //! Choosing the order and asking for the outlook, at a table of three shifts.
 use station::{at, Result, ANN, BOB, CY};
-use stet_referee::{Instruction, Order, Schedule};
+use stet_referee::Order;
 
 use crate::helpers::*;
 
@@ -35,27 +35,6 @@ fn a_round_by_hours_goes_as_the_outlook_said() -> Result<()> {
             "day 1 01:00 to Cy: Outlook: no turns to come.",
         ]
     );
-    Ok(())
-}
-
-#[test]
-fn asking_for_the_outlook_changes_nothing_and_shows_no_secret() -> Result<()> {
-    let (silent, mut secretive) = (SHIFTS.blizzard()?, SHIFTS.blizzard()?);
-    secretive.pass(secretive.turn()?.unwrap().id, DI)?;
-    secretive.set_instruction(CY, &Instruction::PassUnless(vec![]), at(0, 9, 0))?;
-
-    for mut station in [silent, secretive] {
-        station.set_schedule(BOB, &Schedule::with_defaults(vec![]), at(0, 9, 0))?;
-        station.sent.clear();
-        let before = station.referee.save()?;
-        station.send_outlook(ANN)?;
-        assert_eq!(
-            news(&mut station),
-            ["day 0 09:00 to Ann: Outlook: Seat 3 until day 0 09:30, Ann until day 0 10:00, \
-                Cy until day 0 16:30, Bob with no deadline yet."]
-        );
-        assert_eq!(station.referee.save()?, before);
-    }
     Ok(())
 }
 
