@@ -1,13 +1,13 @@
-//! Worked cases for the small caller.
+//! Worked cases for the small caller, with a file for each subject. A new one goes with the rule
+//! that it shows, and starts from one of the tables in helpers.rs.
 mod helpers;
 
 mod backlog;
 mod errors;
-mod latecomers;
-mod mishaps;
-mod orders;
+mod late_messages;
 mod outages;
 mod saves;
 mod secrets;
 mod take_backs;
-mod three_players;
+mod timers;
+mod turns;

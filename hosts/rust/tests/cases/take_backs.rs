@@ -1,4 +1,4 @@
-//! Taking a card back, at a table of three shifts whose turns go by hours.
+//! Taking a card back.
 use station::{at, Result, ANN, CY};
 use stet_referee::Instruction;
 

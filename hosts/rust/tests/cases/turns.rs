@@ -1,8 +1,31 @@
-//! Choosing the order and asking for the outlook, at a table of three shifts.
-use station::{at, Result, ANN, BOB, CY};
-use stet_referee::Order;
+//! Who gets each turn and is asked, the choice of order, and the outlook.
+use station::{at, card, daily, Result, Station, ANN, BOB, CY};
+use stet_referee::{Instruction, Order, Schedule, Target};
 
 use crate::helpers::*;
+
+#[test]
+fn a_fourth_player_gets_their_turn() -> Result<()> {
+    let now = at(1, 8, 0);
+    let schedules = vec![Schedule::with_defaults(daily(7, 9, 7)); 4];
+    let mut station = Station::new(&schedules, ALLOWANCE, now)?;
+    station.play(&card(CY, "Blizzard", Target::Player(ANN)), now)?;
+    assert_eq!(station.sent[1].text, "Seat 3 has until day 1 08:30.");
+    assert_eq!(station.sent[2].to, Some(3));
+    Ok(())
+}
+
+#[test]
+fn a_player_who_withdraws_an_instruction_is_asked_at_once() -> Result<()> {
+    let mut station = FAR_APART.blizzard()?;
+    station.set_instruction(CY, &Instruction::PassUnless(vec![]), at(1, 8, 0))?;
+    station.sleep_until(at(1, 23, 5))?;
+    assert!(station.sent.iter().all(|message| message.to != Some(CY)));
+
+    station.set_instruction(CY, &Instruction::AlwaysAsk, at(1, 23, 5))?;
+    assert_eq!(station.sent.last().unwrap().to, Some(CY));
+    Ok(())
+}
 
 #[test]
 fn a_round_by_hours_goes_as_the_outlook_said() -> Result<()> {

@@ -1,8 +1,17 @@
-//! Late and repeated messages and a late timer, at a table of three shifts whose turns go by hours.
-use station::{at, Backlog, Result, ANN, BOB, CY};
-use stet_referee::Instruction;
+//! Messages that are late, repeated or misdated, when they haven't waited out an outage.
+use station::{at, card, daily, Backlog, Result, ANN, BOB, CY};
+use stet_referee::{Instruction, Schedule, Target};
 
 use crate::helpers::*;
+
+#[test]
+fn a_repeat_of_a_play_is_refused_if_it_has_its_first_date() -> Result<()> {
+    let mut station = FAR_APART.blizzard()?;
+    station.sleep_until(at(3, 0, 0))?;
+    let error = station.play(&by(ANN, "Blizzard"), at(1, 8, 0)).unwrap_err();
+    assert_eq!(error.to_string(), "that's dated before the latest card was played or resolved");
+    Ok(())
+}
 
 #[test]
 fn a_repeat_that_arrives_in_the_same_instant_is_refused() -> Result<()> {
@@ -62,51 +71,39 @@ fn a_response_that_the_caller_overslept_counts_when_it_is_handled() -> Result<()
     Ok(())
 }
 
-/// After the Blizzard, Di's turn and then Ann's exactly fill their free hours.
-const TIGHT_FIT: Table = Table { blizzard_at: 11, ..SHIFTS };
-
 #[test]
-fn a_timer_that_is_five_seconds_late_keeps_the_round_to_the_outlook() -> Result<()> {
-    let mut station = TIGHT_FIT.blizzard()?;
-    let outlook =
-        [(DI, at(0, 11, 30)), (ANN, at(0, 12, 0)), (CY, at(0, 16, 30)), (BOB, at(1, 0, 30))];
-    for (seat, deadline) in outlook {
-        let turn = station.turn()?.unwrap();
-        assert_eq!((turn.seat, turn.deadline), (seat, Some(deadline)));
-        station.sent.clear();
-        station.wake(deadline + 5 * SECOND)?;
-        assert!(station.sent.iter().all(|message| message.at == deadline + 5 * SECOND));
-    }
+fn a_message_that_is_dated_a_year_ahead_counts_when_it_arrives() -> Result<()> {
+    let mut station = DAYTIME.blizzard()?;
+    station.sleep_until(at(0, 9, 10))?;
+    let turn = station.turn()?.unwrap().id;
+    station.respond(turn, &card(BOB, "Flare", Target::Player(ANN)), at(365, 9, 10))?;
     assert_eq!(
         news(&mut station),
-        ["day 1 00:30 to all: Bob passes.", "day 1 00:30 to all: Blizzard resolves."]
+        [
+            "day 0 09:10 to all: Bob responds with Flare.",
+            "day 0 09:10 to all: Cy has until day 0 09:40.",
+            "day 0 09:10 to Cy: Will you respond to Flare?",
+        ]
     );
 
-    // It resolved when the table heard so, and not at the deadline.
-    assert!(station.play(&by(CY, "Flare"), at(1, 0, 30) + 4 * SECOND).is_err());
-    station.play(&by(CY, "Flare"), at(1, 0, 30) + 5 * SECOND)?;
+    station.sleep_until(at(0, 9, 20))?;
+    station.set_schedule(
+        CY,
+        &DAYTIME.rota_with_a_shift(CY, at(0, 9, 20), at(0, 10, 0)),
+        at(365, 9, 20),
+    )?;
+    assert_eq!(news(&mut station), ["day 0 09:20 to all: Cy has until day 0 10:20."]);
     Ok(())
 }
 
 #[test]
-fn after_a_timer_that_is_six_seconds_late_the_next_turn_begins_then() -> Result<()> {
-    let mut station = TIGHT_FIT.blizzard()?;
-    station.wake(at(0, 11, 30) + 6 * SECOND)?;
-    assert_eq!(station.turn()?.unwrap().seat, CY);
-    Ok(())
-}
-
-#[test]
-fn the_next_turn_never_begins_before_the_latest_change() -> Result<()> {
-    let mut station = SHIFTS.blizzard()?;
-    station.set_clock(at(0, 9, 30) + 2 * SECOND);
-    station.set_schedule(BOB, &SHIFTS.rota(BOB), at(0, 9, 30) + 2 * SECOND)?;
-    station.wake(at(0, 9, 30) + 4 * SECOND)?;
-    assert_eq!(station.alarm()?, Some(at(0, 10, 0) + 2 * SECOND));
-
-    let before = SHIFTS.blizzard()?;
-    let station = power_cut(&before, at(0, 9, 30), at(0, 9, 30) + 3 * SECOND, Backlog::default())?;
-    assert_eq!(station.alarm()?, Some(at(0, 10, 0) + 3 * SECOND));
+fn a_schedule_that_was_held_up_does_not_replace_a_newer_one() -> Result<()> {
+    let mut station = FAR_APART.blizzard()?;
+    station.sleep_until(at(1, 10, 0))?;
+    station.set_schedule(BOB, &Schedule::with_defaults(daily(18, 20, 7)), at(1, 10, 0))?;
+    let error = station.set_schedule(BOB, &FAR_APART.rota(BOB), at(1, 9, 0)).unwrap_err();
+    assert_eq!(error.to_string(), "that's dated before the one that's in force");
+    assert_eq!(station.alarm()?, Some(at(1, 18, 30)));
     Ok(())
 }
 
