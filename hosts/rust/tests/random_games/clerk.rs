@@ -1,12 +1,11 @@
 //! Plays random games whose messages are late, repeated and misdated. A clerk who forgets nothing,
 //! and knows nothing of outages, says which of them should count.
-mod dice;
-
 use std::time::{Duration, SystemTime};
 
-use dice::Dice;
 use station::{at, card, daily, name_of, Backlog, Message, Result, Station};
 use stet_referee::{Instruction, Order, Period, Play, Schedule, Target};
+
+use crate::dice::Dice;
 
 const PLAYERS: usize = 3;
 

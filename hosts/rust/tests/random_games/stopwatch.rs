@@ -1,11 +1,11 @@
-//! Plays random games of two to nine players, with outages, late reports and wrong dates.
-mod dice;
-
+//! Plays random games of two to nine players, with outages, late reports and wrong dates. A
+//! stopwatch times every turn.
 use std::time::{Duration, SystemTime, UNIX_EPOCH};
 
-use dice::Dice;
 use station::{at, card, daily, day_and_time, name_of, Backlog, Message, Result, Station};
 use stet_referee::{Instruction, Order, Period, Schedule, Target};
+
+use crate::dice::Dice;
 
 const MINUTE: Duration = Duration::from_secs(60);
 const ALLOWANCE: Duration = Duration::from_secs(30 * 60);
@@ -176,7 +176,7 @@ fn take_a_step(
 ) -> Result<SystemTime> {
     let seat = dice.below(watch.hours.len() as u64) as usize;
     let (earlier, later) = (now - dice.delay(), now + dice.delay());
-    // No two messages have the same date, so none is a repeat. post.rs sends those.
+    // No two messages have the same date, so none is a repeat. clerk.rs sends those.
     let stamp = Duration::from_millis(step);
     let ahead = now + dice.lead();
     let any_date = dice.pick(&[earlier, ahead]);

@@ -1,11 +1,10 @@
 //! Plays random games whose timer runs late.
-mod dice;
-
 use std::time::{Duration, SystemTime};
 
-use dice::Dice;
 use station::{at, card, daily, Backlog, Message, Result, Station};
 use stet_referee::{Instruction, Order, Period, Schedule, Target};
+
+use crate::dice::Dice;
 
 impl Dice {
     fn rota(&mut self) -> Schedule {
