@@ -1,8 +1,16 @@
 //! The messages that waited out an outage, and the order in which they're handled.
 use station::{at, card, Backlog, Result, ANN, BOB, CY};
-use stet_referee::{Order, Target};
+use stet_referee::{EffectId, Order, Target};
 
 use crate::helpers::*;
+
+fn aurora_in_place_of_blizzard() -> Backlog {
+    Backlog {
+        take_backs: vec![(ANN, BLIZZARD)],
+        plays: vec![(by(ANN, "Aurora"), at(0, 9, 7))],
+        ..Backlog::default()
+    }
+}
 
 #[test]
 fn schedules_that_waited_out_a_power_cut_are_accepted_in_any_order() -> Result<()> {
@@ -17,6 +25,21 @@ fn schedules_that_waited_out_a_power_cut_are_accepted_in_any_order() -> Result<(
             ]
         );
     }
+    Ok(())
+}
+
+#[test]
+fn of_one_players_waiting_schedules_the_newest_stands_and_none_is_refused() -> Result<()> {
+    let newer = SHIFTS.rota_with_a_shift(DI, at(0, 11, 0), at(0, 11, 30));
+    let schedules = vec![(DI, newer, at(0, 10, 0)), (DI, SHIFTS.rota(DI), at(0, 9, 50))];
+    let backlog = Backlog { schedules, ..Backlog::default() };
+    assert_eq!(
+        news(&mut power_cut(&SHIFTS.blizzard()?, at(0, 9, 5), at(0, 11, 0), backlog)?),
+        [
+            "day 0 11:00 to all: Seat 3 has until day 0 11:55.",
+            "day 0 11:00 to Seat 3: Will you respond to Blizzard?",
+        ]
+    );
     Ok(())
 }
 
@@ -88,6 +111,74 @@ fn choices_that_waited_out_an_outage_count_oldest_first_and_before_a_waiting_pla
 }
 
 #[test]
+fn a_waiting_choice_that_is_dated_ahead_comes_last_and_a_straggler_is_refused() -> Result<()> {
+    let orders = vec![
+        (BOB, Order::BySeat, at(365, 0, 0)),
+        (ANN, Order::ByHours, at(0, 8, 0)),
+        (CY, Order::ByHours, at(0, 10, 0)),
+    ];
+    let backlog = Backlog { orders, ..Backlog::default() };
+    let before = SHIFTS.idle_until(at(0, 9, 0))?;
+    let mut station = power_cut(&before, at(0, 9, 0), at(0, 11, 0), backlog)?;
+    assert_eq!(news(&mut station), ["day 0 11:00 to all: Turns now go by seat."]);
+
+    station.sleep_until(at(0, 11, 1))?;
+    let error = station.set_order(Order::ByHours, at(0, 10, 30)).unwrap_err();
+    assert_eq!(error.to_string(), "that time is before the game's latest change");
+    station.play(&by(ANN, "Blizzard"), at(0, 11, 1))?;
+    let turn = station.turn()?.unwrap();
+    assert_eq!((turn.seat, turn.deadline), (BOB, Some(at(1, 0, 30))));
+    Ok(())
+}
+
+#[test]
+fn waiting_choices_that_are_too_old_are_refused_first_and_as_they_arrived() -> Result<()> {
+    let backlog = Backlog {
+        schedules: vec![(ANN, SHIFTS.rota(ANN), at(0, 7, 0))],
+        orders: vec![
+            (DI, Order::BySeat, at(0, 8, 0)),
+            (BOB, Order::BySeat, at(0, 8, 0) - SECOND),
+            (CY, Order::BySeat, at(0, 7, 0)),
+        ],
+        ..Backlog::default()
+    };
+    let before = SHIFTS.idle_until(at(0, 9, 0))?;
+    assert_eq!(
+        news(&mut power_cut(&before, at(0, 9, 0), at(0, 11, 0), backlog)?),
+        [
+            "day 0 11:00 to Bob: Your message was refused: \
+                that time is before the game's latest change.",
+            "day 0 11:00 to Cy: Your message was refused: \
+                that time is before the game's latest change.",
+            "day 0 11:00 to Ann: Your message was refused: \
+                that's dated before the one that's in force.",
+            "day 0 11:00 to all: Turns now go by seat.",
+        ]
+    );
+    Ok(())
+}
+
+#[test]
+fn waiting_choices_are_refused_even_if_a_take_back_then_empties_the_pile() -> Result<()> {
+    let orders = vec![(BOB, Order::BySeat, at(0, 9, 6)), (CY, Order::BySeat, at(0, 7, 0))];
+    let backlog = Backlog { orders, ..aurora_in_place_of_blizzard() };
+    assert_eq!(
+        news(&mut power_cut(&SHIFTS.blizzard()?, at(0, 9, 5), at(0, 11, 0), backlog)?),
+        [
+            "day 0 11:00 to Cy: Your message was refused: \
+                the pile isn't empty, so the order of turns can't be chosen.",
+            "day 0 11:00 to Bob: Your message was refused: \
+                the pile isn't empty, so the order of turns can't be chosen.",
+            "day 0 11:00 to all: Ann takes back Blizzard.",
+            "day 0 11:00 to all: Ann plays Aurora.",
+            "day 0 11:00 to all: Seat 3 has until day 0 11:30.",
+            "day 0 11:00 to Seat 3: Will you respond to Aurora?",
+        ]
+    );
+    Ok(())
+}
+
+#[test]
 fn a_response_that_waited_out_an_outage_costs_the_next_player_no_time() -> Result<()> {
     let before = FAR_APART.blizzard()?;
     let responses = vec![(before.turn()?.unwrap().id, by(BOB, "Flare"))];
@@ -123,14 +214,6 @@ fn a_waiting_response_beats_a_pass_that_is_due_and_bad_reports_hold_nothing_up()
         ]
     );
     Ok(())
-}
-
-fn aurora_in_place_of_blizzard() -> Backlog {
-    Backlog {
-        take_backs: vec![(ANN, BLIZZARD)],
-        plays: vec![(by(ANN, "Aurora"), at(0, 9, 7))],
-        ..Backlog::default()
-    }
 }
 
 #[test]
@@ -268,6 +351,32 @@ fn a_repeat_is_refused_after_an_outage_that_took_no_time() -> Result<()> {
             "day 0 09:00 to all: Ann plays Aurora.",
             "day 0 09:00 to all: Seat 3 has until day 0 09:30.",
             "day 0 09:00 to Seat 3: Will you respond to Aurora?",
+        ]
+    );
+    Ok(())
+}
+
+#[test]
+fn a_card_that_was_sent_during_an_outage_can_only_be_taken_back_afterward() -> Result<()> {
+    let backlog = Backlog {
+        take_backs: vec![(ANN, EffectId(1))],
+        plays: vec![(by(ANN, "Flare"), at(0, 9, 5)), (by(ANN, "Aurora"), at(0, 9, 7))],
+        ..Backlog::default()
+    };
+    let before = SHIFTS.idle_until(at(0, 9, 0))?;
+    let mut station = power_cut(&before, at(0, 9, 0), at(0, 11, 0), backlog)?;
+    station.sleep_until(at(0, 11, 5))?;
+    station.take_back(ANN, EffectId(1), at(0, 11, 5))?;
+    assert_eq!(
+        news(&mut station),
+        [
+            "day 0 11:00 to Ann: Your message was refused: effect 1 isn't on the pile.",
+            "day 0 11:00 to all: Ann plays Flare.",
+            "day 0 11:00 to all: Seat 3 has until day 0 11:30.",
+            "day 0 11:00 to Seat 3: Will you respond to Flare?",
+            "day 0 11:00 to Ann: Your message was refused: \
+                that's dated before the latest card was played or resolved.",
+            "day 0 11:05 to all: Ann takes back Flare.",
         ]
     );
     Ok(())

@@ -1,6 +1,6 @@
 //! Messages that are late, repeated or misdated, when they haven't waited out an outage.
 use station::{at, card, daily, Backlog, Result, ANN, BOB, CY};
-use stet_referee::{Instruction, Schedule, Target};
+use stet_referee::{Instruction, Order, Schedule, Target};
 
 use crate::helpers::*;
 
@@ -167,6 +167,46 @@ fn an_old_or_repeated_instruction_does_not_replace_a_newer_one() -> Result<()> {
             "day 0 10:05 to all: Ann passes.",
             "day 0 10:05 to all: Cy has until day 0 16:30.",
             "day 0 10:05 to Cy: Will you respond to Blizzard?",
+        ]
+    );
+    Ok(())
+}
+
+#[test]
+fn a_choice_of_order_is_too_old_if_it_is_dated_before_a_schedule_arrived() -> Result<()> {
+    let mut station = SHIFTS.idle_until(at(0, 8, 50))?;
+    station.set_schedule(CY, &SHIFTS.rota(CY), at(0, 8, 30))?;
+
+    station.sleep_until(at(0, 8, 51))?;
+    let error = station.set_order(Order::BySeat, at(0, 8, 40)).unwrap_err();
+    assert_eq!(error.to_string(), "that time is before the game's latest change");
+    station.set_order(Order::BySeat, at(0, 8, 50))?;
+    assert_eq!(news(&mut station), ["day 0 08:51 to all: Turns now go by seat."]);
+    Ok(())
+}
+
+#[test]
+fn a_replacement_is_too_old_if_it_was_sent_before_the_mistaken_card_arrived() -> Result<()> {
+    let mut station = SHIFTS.idle_until(at(0, 9, 0))?;
+    let mistake = station.play(&by(ANN, "Blizzard"), at(0, 8, 50))?;
+    station.take_back(ANN, mistake, at(0, 9, 0))?;
+    for (name, dated) in [("Blizzard", at(0, 8, 50)), ("Aurora", at(0, 8, 55))] {
+        let error = station.play(&by(ANN, name), dated).unwrap_err();
+        assert_eq!(error.to_string(), "that's dated before the latest card was played or resolved");
+    }
+
+    station.sleep_until(at(0, 9, 1))?;
+    station.play(&by(ANN, "Aurora"), at(0, 9, 1))?;
+    assert_eq!(
+        news(&mut station),
+        [
+            "day 0 09:00 to all: Ann plays Blizzard.",
+            "day 0 09:00 to all: Seat 3 has until day 0 09:30.",
+            "day 0 09:00 to Seat 3: Will you respond to Blizzard?",
+            "day 0 09:00 to all: Ann takes back Blizzard.",
+            "day 0 09:01 to all: Ann plays Aurora.",
+            "day 0 09:01 to all: Seat 3 has until day 0 09:31.",
+            "day 0 09:01 to Seat 3: Will you respond to Aurora?",
         ]
     );
     Ok(())

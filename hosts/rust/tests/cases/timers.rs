@@ -50,3 +50,31 @@ fn the_next_turn_never_begins_before_the_latest_change() -> Result<()> {
     assert_eq!(station.alarm()?, Some(at(0, 10, 0) + 3 * SECOND));
     Ok(())
 }
+
+#[test]
+fn when_a_timer_on_time_resolves_a_card_the_next_round_begins_at_the_deadline() -> Result<()> {
+    let mut station = SHIFTS.blizzard()?;
+    station.sleep_until(at(0, 9, 10))?;
+    station.respond(station.turn()?.unwrap().id, &by(DI, "Tailwind"), at(0, 9, 10))?;
+    for (seat, deadline) in [(ANN, at(0, 9, 40)), (DI, at(0, 10, 10)), (CY, at(0, 16, 30))] {
+        let turn = station.turn()?.unwrap();
+        assert_eq!((turn.seat, turn.deadline), (seat, Some(deadline)));
+        station.wake(deadline)?;
+    }
+    station.sent.clear();
+
+    let late = at(1, 0, 30) + 5 * SECOND;
+    station.wake(late)?;
+    assert!(station.sent.iter().all(|message| message.at == late));
+    assert_eq!(
+        news(&mut station),
+        [
+            "day 1 00:30 to all: Bob passes.",
+            "day 1 00:30 to all: Tailwind resolves.",
+            "day 1 00:30 to all: Bob has until day 1 01:00.",
+            "day 1 00:30 to Bob: Will you respond to Blizzard?",
+        ]
+    );
+    assert_eq!(station.alarm()?, Some(at(1, 1, 0)));
+    Ok(())
+}

@@ -85,3 +85,22 @@ fn the_order_can_not_be_chosen_during_a_round() -> Result<()> {
     assert!(station.sent.is_empty());
     Ok(())
 }
+
+#[test]
+fn the_game_waits_for_a_player_who_has_no_free_hours_and_asks_them_only_once() -> Result<()> {
+    let mut station = SHIFTS.blizzard()?;
+    station.sleep_until(at(0, 9, 10))?;
+    station.set_schedule(DI, &Schedule::with_defaults(vec![]), at(0, 9, 10))?;
+    assert_eq!(station.alarm()?, None);
+
+    station.sleep_until(at(0, 10, 0))?;
+    station.set_schedule(DI, &SHIFTS.rota(DI), at(0, 10, 0))?;
+    assert_eq!(
+        news(&mut station),
+        [
+            "day 0 09:10 to all: Waiting for Seat 3 to declare more free hours.",
+            "day 0 10:00 to all: Seat 3 has until day 0 10:20.",
+        ]
+    );
+    Ok(())
+}
