@@ -64,7 +64,7 @@ pub fn no_look_crashes(referee: Referee, now: Moment) {
   claim never panics
 
   _ = (referee.status(), referee.question(), referee.pile(), referee.passed(), referee.save())
-  _ = (referee.order(), referee.outlook(), referee.timer_time(now))
+  _ = (referee.order(), referee.outlook(), referee.timer_time(now), referee.last_changed())
 }
 
 pub fn no_start_crashes(schedules: [Schedule], allowance: Allowance, now: Moment, saved: [u8]) {
@@ -111,6 +111,7 @@ fn look_alike(a: Referee, b: Referee, now: Moment) -> Bool {
     and a.order() == b.order()
     and a.outlook() == b.outlook()
     and a.timer_time(now) == b.timer_time(now)
+    and a.last_changed() == b.last_changed()
 }
 
 // No two cards get the same id, however many piles come and go.

@@ -194,7 +194,9 @@ export fn Referee.order(self) -> Order {
   @game.order
 }
 
-pub fn Referee.last_changed(self) -> Moment { @game.changed_at }
+// Returns the time of the game's latest change. A report with an earlier time is refused. Everyone
+// may see this.
+export fn Referee.last_changed(self) -> Moment { @game.changed_at }
 
 // Reports the table's choice of how turns are given, which it can only make on an empty pile.
 export fn Referee.set_order(edit self, order: Order, now: Moment) fails Refusal {

@@ -1,7 +1,6 @@
 //! A small version of the station's program. It knows the cards and writes the messages, and leaves
 //! every question of order and time to the referee.
 use std::error::Error;
-use std::fmt::Display;
 use std::time::{Duration, SystemTime, UNIX_EPOCH};
 
 use stet_referee::{
@@ -59,11 +58,16 @@ impl Station {
         let (referee, inbox) = restore_game(saved)?;
         let mut station = Station::running(referee, inbox, now);
 
-        // Once the outage is the game's latest change, every waiting choice would look stale.
-        backlog.orders.retain(|(seat, _, dated)| {
-            let outcome = station.check_date_if_idle(*dated);
-            station.tell_if_refused(*seat, outcome)
-        });
+        // A choice of order is too old if it's from before the saved game's latest change. Those
+        // keep their dates, so they're refused. A pile that's in use refuses them all below.
+        let is_idle = station.referee.status()? == Status::Idle;
+        let last_changed = station.referee.last_changed()?;
+        let (too_old, mut orders): (Vec<_>, Vec<_>) =
+            backlog.orders.into_iter().partition(|(_, _, dated)| is_idle && *dated < last_changed);
+        for (seat, order, dated) in too_old {
+            let outcome = station.set_order(order, dated);
+            station.tell_if_refused(seat, outcome);
+        }
 
         // No deadline is right until the outage and all the schedules are in, so none is announced.
         station.referee.report_outage(&outage)?;
@@ -73,8 +77,9 @@ impl Station {
             station.tell_if_refused(seat, outcome);
         }
 
-        backlog.orders.sort_by_key(|(_, _, dated)| now.min(*dated));
-        for (seat, order, _) in backlog.orders {
+        // The outage is now the latest change, so the other choices count as of its end.
+        orders.sort_by_key(|(_, _, dated)| now.min(*dated));
+        for (seat, order, _) in orders {
             let outcome = station.set_order(order, now);
             station.tell_if_refused(seat, outcome);
         }
@@ -233,25 +238,11 @@ impl Station {
         Ok(self.inbox.deliver(&mut self.referee, &message, self.now)?)
     }
 
-    /// A choice of order names no turn, and only its date would show that it's a repeat.
-    fn check_date_if_idle(&mut self, dated: SystemTime) -> Result<()> {
-        if self.referee.status()? == Status::Idle {
-            // No pass can be due, so this only refuses a date from before the game's latest change.
-            self.referee.advance(self.now.min(dated))?;
-        }
-        Ok(())
-    }
-
-    /// One bad report in a backlog mustn't hold up the game. Returns whether it was accepted.
-    fn tell_if_refused<T>(
-        &mut self,
-        seat: usize,
-        outcome: std::result::Result<T, impl Display>,
-    ) -> bool {
-        if let Err(why) = &outcome {
+    /// One bad report in a backlog mustn't hold up the game.
+    fn tell_if_refused<T>(&mut self, seat: usize, outcome: Result<T>) {
+        if let Err(why) = outcome {
             self.send(Some(seat), format!("Your message was refused: {why}."));
         }
-        outcome.is_ok()
     }
 
     fn carry_on(&mut self) -> Result<()> {
