@@ -84,11 +84,11 @@ impl Station {
             station.tell_if_refused(seat, outcome);
         }
         for (turn, play) in backlog.responses {
-            let outcome = station.respond(turn, &play, now);
+            let outcome = station.respond(turn, &play);
             station.tell_if_refused(play.seat, outcome);
         }
         for (seat, effect) in backlog.take_backs {
-            let outcome = station.take_back(seat, effect, now);
+            let outcome = station.take_back(seat, effect);
             station.tell_if_refused(seat, outcome);
         }
         for (play, dated) in backlog.plays {
@@ -123,9 +123,9 @@ impl Station {
         Ok(id)
     }
 
-    /// A response counts when the station gets to it. A turn that began at an earlier date would be
-    /// running, or over, before its player had heard of it.
-    pub fn respond(&mut self, turn: TurnId, play: &Play, _dated: SystemTime) -> Result<EffectId> {
+    /// A response counts when the station gets to it, so it needs no date. A turn that began any
+    /// earlier would be running, or over, before its player had heard of it.
+    pub fn respond(&mut self, turn: TurnId, play: &Play) -> Result<EffectId> {
         let id = self.referee.respond(turn, play, self.now)?;
         self.send(None, format!("{} responds with {}.", name_of(play.seat), play.card));
         self.carry_on()?;
@@ -133,7 +133,7 @@ impl Station {
     }
 
     /// A take-back may begin a turn too, so it also counts when the station gets to it.
-    pub fn take_back(&mut self, seat: usize, effect: EffectId, _dated: SystemTime) -> Result<()> {
+    pub fn take_back(&mut self, seat: usize, effect: EffectId) -> Result<()> {
         let taken = self.referee.take_back(seat, effect, self.now)?;
         self.send(None, format!("{} takes back {}.", name_of(seat), taken.play.card));
         self.carry_on()

@@ -19,7 +19,7 @@ fn main() -> Result<()> {
     // Cy comes off shift, and counters it.
     station.sleep_until(at(1, 23, 10))?;
     let turn = station.turn()?.ok_or("it should be Cy's turn")?;
-    station.respond(turn.id, &card(CY, "Forecast", Target::Effect(blizzard)), at(1, 23, 10))?;
+    station.respond(turn.id, &card(CY, "Forecast", Target::Effect(blizzard)))?;
 
     // Ann passes at once, but the table doesn't hear until her time is up.
     station.sleep_until(at(2, 7, 1))?;

@@ -366,7 +366,7 @@ fn a_card_that_was_sent_during_an_outage_can_only_be_taken_back_afterward() -> R
     let before = SHIFTS.idle_until(at(0, 9, 0))?;
     let mut station = power_cut(&before, at(0, 9, 0), at(0, 11, 0), backlog)?;
     station.sleep_until(at(0, 11, 5))?;
-    station.take_back(ANN, EffectId(1), at(0, 11, 5))?;
+    station.take_back(ANN, EffectId(1))?;
     assert_eq!(
         news(&mut station),
         [

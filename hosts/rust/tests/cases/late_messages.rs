@@ -17,7 +17,7 @@ fn a_repeat_of_a_play_is_refused_if_it_has_its_first_date() -> Result<()> {
 fn a_repeat_that_arrives_in_the_same_instant_is_refused() -> Result<()> {
     let now = at(0, 9, 0);
     let mut station = SHIFTS.blizzard()?;
-    station.take_back(ANN, BLIZZARD, now)?;
+    station.take_back(ANN, BLIZZARD)?;
     assert!(station.play(&by(ANN, "Blizzard"), now).is_err());
     station.play(&by(ANN, "Aurora"), now)?;
     assert_eq!(
@@ -36,7 +36,7 @@ fn a_repeat_that_arrives_in_the_same_instant_is_refused() -> Result<()> {
 fn a_play_that_arrives_with_the_take_back_counts_unless_it_predates_the_card() -> Result<()> {
     let mut station = SHIFTS.blizzard()?;
     station.sleep_until(at(0, 9, 7))?;
-    station.take_back(ANN, BLIZZARD, at(0, 9, 5))?;
+    station.take_back(ANN, BLIZZARD)?;
     assert!(station.play(&by(ANN, "Flare"), at(0, 8, 59)).is_err());
     station.play(&by(ANN, "Aurora"), at(0, 9, 6))?;
     assert_eq!(
@@ -56,7 +56,7 @@ fn a_response_that_the_caller_overslept_counts_when_it_is_handled() -> Result<()
     let mut station = SHIFTS.blizzard()?;
     let turn = station.turn()?.unwrap().id;
     station.set_clock(at(0, 9, 45));
-    station.respond(turn, &by(DI, "Tailwind"), at(0, 9, 20))?;
+    station.respond(turn, &by(DI, "Tailwind"))?;
     assert_eq!(
         news(&mut station),
         [
@@ -72,11 +72,11 @@ fn a_response_that_the_caller_overslept_counts_when_it_is_handled() -> Result<()
 }
 
 #[test]
-fn a_message_that_is_dated_a_year_ahead_counts_when_it_arrives() -> Result<()> {
+fn a_response_counts_when_it_arrives_and_so_does_a_schedule_dated_a_year_ahead() -> Result<()> {
     let mut station = DAYTIME.blizzard()?;
     station.sleep_until(at(0, 9, 10))?;
     let turn = station.turn()?.unwrap().id;
-    station.respond(turn, &card(BOB, "Flare", Target::Player(ANN)), at(365, 9, 10))?;
+    station.respond(turn, &card(BOB, "Flare", Target::Player(ANN)))?;
     assert_eq!(
         news(&mut station),
         [
@@ -189,7 +189,7 @@ fn a_choice_of_order_is_too_old_if_it_is_dated_before_a_schedule_arrived() -> Re
 fn a_replacement_is_too_old_if_it_was_sent_before_the_mistaken_card_arrived() -> Result<()> {
     let mut station = SHIFTS.idle_until(at(0, 9, 0))?;
     let mistake = station.play(&by(ANN, "Blizzard"), at(0, 8, 50))?;
-    station.take_back(ANN, mistake, at(0, 9, 0))?;
+    station.take_back(ANN, mistake)?;
     for (name, dated) in [("Blizzard", at(0, 8, 50)), ("Aurora", at(0, 8, 55))] {
         let error = station.play(&by(ANN, name), dated).unwrap_err();
         assert_eq!(error.to_string(), "that's dated before the latest card was played or resolved");

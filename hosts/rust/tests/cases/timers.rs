@@ -55,7 +55,7 @@ fn the_next_turn_never_begins_before_the_latest_change() -> Result<()> {
 fn when_a_timer_on_time_resolves_a_card_the_next_round_begins_at_the_deadline() -> Result<()> {
     let mut station = SHIFTS.blizzard()?;
     station.sleep_until(at(0, 9, 10))?;
-    station.respond(station.turn()?.unwrap().id, &by(DI, "Tailwind"), at(0, 9, 10))?;
+    station.respond(station.turn()?.unwrap().id, &by(DI, "Tailwind"))?;
     for (seat, deadline) in [(ANN, at(0, 9, 40)), (DI, at(0, 10, 10)), (CY, at(0, 16, 30))] {
         let turn = station.turn()?.unwrap();
         assert_eq!((turn.seat, turn.deadline), (seat, Some(deadline)));

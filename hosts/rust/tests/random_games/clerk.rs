@@ -202,10 +202,10 @@ impl Table {
             (5, _) => self.restart()?,
             (6, Some(turn)) if self.clerk.cards_on_pile == 1 => {
                 let response = card(turn.seat, "Tailwind", Target::Effect(turn.effect.id));
-                self.station.respond(turn.id, &response, self.now)?;
+                self.station.respond(turn.id, &response)?;
             }
             (7 | 8, Some(turn)) if self.clerk.is_card_fresh => {
-                self.station.take_back(turn.effect.play.seat, turn.effect.id, self.now)?;
+                self.station.take_back(turn.effect.play.seat, turn.effect.id)?;
             }
             _ => {
                 let gap = self.gap();

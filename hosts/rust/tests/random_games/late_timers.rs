@@ -57,9 +57,9 @@ fn send_openly(dice: &mut Dice, station: &mut Station, seat: usize, now: SystemT
         (2, None) => station.set_order(dice.pick(&[Order::BySeat, Order::ByHours]), now)?,
         (_, None) => _ = station.play(&play(seat), now)?,
         (_, Some(turn)) => {
-            let response = station.respond(turn.id, &play(turn.seat), now)?;
+            let response = station.respond(turn.id, &play(turn.seat))?;
             if station.referee.pile()?.len() > 2 || dice.below(2) == 0 {
-                station.take_back(turn.seat, response, now)?;
+                station.take_back(turn.seat, response)?;
             }
         }
     }
@@ -142,7 +142,7 @@ fn a_timer_that_is_on_time_keeps_every_round_as_an_exact_one_would() -> Result<(
         station.play(&card(0, "Blizzard", Target::Player(0)), now)?;
         for _ in 0..dice.below(3) {
             let turn = station.turn()?.unwrap();
-            station.respond(turn.id, &card(turn.seat, "Flare", Target::Player(0)), now)?;
+            station.respond(turn.id, &card(turn.seat, "Flare", Target::Player(0)))?;
         }
 
         let outage = Period { from: now, until: now };

@@ -210,7 +210,7 @@ fn take_a_step(
             station.set_instruction(seat, &instruction, dated)?;
         }
         (5, Some(turn)) if pile_is_low => {
-            station.respond(turn.id, &card(turn.seat, "Flare", Target::Player(seat)), any_date)?;
+            station.respond(turn.id, &card(turn.seat, "Flare", Target::Player(seat)))?;
         }
         (5 | 6, None) => {
             backlog.plays.push((card(seat, "Blizzard", Target::Player(0)), ahead + stamp));
@@ -228,7 +228,7 @@ fn take_a_step(
             station.set_schedule(seat, &watch.hours[seat].schedule(), dated)?;
         }
         (9, Some(turn)) if watch.is_card_fresh => {
-            station.take_back(turn.effect.play.seat, turn.effect.id, any_date)?;
+            station.take_back(turn.effect.play.seat, turn.effect.id)?;
         }
         (10, Some(turn)) if watch.is_card_fresh => {
             backlog.take_backs.push((turn.effect.play.seat, turn.effect.id));
