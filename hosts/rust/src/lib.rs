@@ -4,8 +4,8 @@ use std::error::Error;
 use std::time::{Duration, SystemTime, UNIX_EPOCH};
 
 use stet_referee::{
-    restore_game, save_game, Contents, Effect, EffectId, ExpectedTurn, Inbox, Instruction, Order,
-    Period, Play, Referee, Schedule, Status, Target, Turn, TurnId,
+    restore_game, save_game, Contents, Effect, EffectId, ExpectedTurn, Inbox, Instruction, Message,
+    Order, Period, Play, Referee, Schedule, Status, Target, Turn, TurnId,
 };
 
 pub type Result<T> = std::result::Result<T, Box<dyn Error>>;
@@ -14,8 +14,9 @@ pub const ANN: usize = 0;
 pub const BOB: usize = 1;
 pub const CY: usize = 2;
 
+/// What the station sends out. A `Message` is what comes in.
 #[derive(Clone, Debug, PartialEq)]
-pub struct Message {
+pub struct Notice {
     pub at: SystemTime,
     /// The one seat that may read it, or `None` if it's for the whole table.
     pub to: Option<usize>,
@@ -38,7 +39,7 @@ pub struct Backlog {
 pub struct Station {
     pub referee: Referee,
     inbox: Inbox,
-    pub sent: Vec<Message>,
+    pub sent: Vec<Notice>,
     announced: Option<Turn>,
     asked: Option<TurnId>,
     /// The station's clock, which never goes back. A player's date is never taken for the time.
@@ -234,7 +235,7 @@ impl Station {
 
     /// Passes a message on to the referee at the station's time, unless it's a repeat or too old.
     fn deliver(&mut self, contents: Contents, dated: SystemTime) -> Result<()> {
-        let message = stet_referee::Message { contents, dated: micros_since_1970(dated) };
+        let message = Message { contents, dated: micros_since_1970(dated) };
         Ok(self.inbox.deliver(&mut self.referee, &message, self.now)?)
     }
 
@@ -268,7 +269,7 @@ impl Station {
     }
 
     fn send(&mut self, to: Option<usize>, text: String) {
-        self.sent.push(Message { at: self.now, to, text });
+        self.sent.push(Notice { at: self.now, to, text });
     }
 }
 

@@ -32,9 +32,9 @@ fn main() -> Result<()> {
     station.set_schedule(BOB, &Schedule { shifts, ..bob }, at(2, 14, 10))?;
     station.sleep_until(at(3, 0, 0))?;
 
-    for message in &station.sent {
-        let to = message.to.map_or("all".into(), name_of);
-        println!("{}  to {to:<3}  {}", day_and_time(message.at), message.text);
+    for notice in &station.sent {
+        let to = notice.to.map_or("all".into(), name_of);
+        println!("{}  to {to:<3}  {}", day_and_time(notice.at), notice.text);
     }
     Ok(())
 }

@@ -112,9 +112,9 @@ pub fn take_back_repeat_and_aurora() -> Backlog {
 
 /// Returns all that the station has sent since this was last called.
 pub fn news(station: &mut Station) -> Vec<String> {
-    let lines = station.sent.drain(..).map(|message| {
-        let to = message.to.map_or("all".into(), name_of);
-        format!("{} to {to}: {}", day_and_time(message.at), message.text)
+    let lines = station.sent.drain(..).map(|notice| {
+        let to = notice.to.map_or("all".into(), name_of);
+        format!("{} to {to}: {}", day_and_time(notice.at), notice.text)
     });
     lines.collect()
 }

@@ -63,6 +63,6 @@ fn an_alarm_that_was_missed_costs_the_next_player_no_time() -> Result<()> {
     station.sleep_until(at(3, 13, 0))?;
     assert_eq!(station.referee.passed()?, [BOB]);
     assert_eq!(station.alarm()?, Some(at(3, 23, 30)));
-    assert!(station.sent.iter().all(|message| message.at == at(3, 12, 0)));
+    assert!(station.sent.iter().all(|notice| notice.at == at(3, 12, 0)));
     Ok(())
 }

@@ -1,13 +1,13 @@
 //! Nobody can tell how a player passed, or that a secret message came.
-use station::{at, Backlog, Message, Result, Station, ANN, BOB, CY};
+use station::{at, Backlog, Notice, Result, Station, ANN, BOB, CY};
 use stet_referee::{Instruction, Schedule};
 
 use crate::helpers::*;
 
 /// Plays to the end, and returns every message that Bob's opponents get.
-fn seen_by_others(mut station: Station) -> Result<Vec<Message>> {
+fn seen_by_others(mut station: Station) -> Result<Vec<Notice>> {
     station.sleep_until(at(7, 0, 0))?;
-    Ok(station.sent.into_iter().filter(|message| message.to != Some(BOB)).collect())
+    Ok(station.sent.into_iter().filter(|notice| notice.to != Some(BOB)).collect())
 }
 
 #[test]
@@ -70,8 +70,8 @@ fn a_power_cut_does_not_show_how_bob_passed() -> Result<()> {
     for (before, is_asked) in [(silent, true), (by_hand, false), (by_instruction, false)] {
         let mut station = power_cut(&before, at(0, 9, 10), at(0, 11, 0), Backlog::default())?;
         station.sleep_until(at(0, 11, 20))?;
-        assert_eq!(station.sent.iter().any(|message| message.to == Some(BOB)), is_asked);
-        station.sent.retain(|message| message.to != Some(BOB));
+        assert_eq!(station.sent.iter().any(|notice| notice.to == Some(BOB)), is_asked);
+        station.sent.retain(|notice| notice.to != Some(BOB));
         assert_eq!(
             news(&mut station),
             [

@@ -16,7 +16,7 @@ fn a_timer_that_is_five_seconds_late_keeps_the_round_to_the_outlook() -> Result<
         assert_eq!((turn.seat, turn.deadline), (seat, Some(deadline)));
         station.sent.clear();
         station.wake(deadline + 5 * SECOND)?;
-        assert!(station.sent.iter().all(|message| message.at == deadline + 5 * SECOND));
+        assert!(station.sent.iter().all(|notice| notice.at == deadline + 5 * SECOND));
     }
     assert_eq!(
         news(&mut station),
@@ -65,7 +65,7 @@ fn when_a_timer_on_time_resolves_a_card_the_next_round_begins_at_the_deadline() 
 
     let late = at(1, 0, 30) + 5 * SECOND;
     station.wake(late)?;
-    assert!(station.sent.iter().all(|message| message.at == late));
+    assert!(station.sent.iter().all(|notice| notice.at == late));
     assert_eq!(
         news(&mut station),
         [

@@ -20,7 +20,7 @@ fn a_player_who_withdraws_an_instruction_is_asked_at_once() -> Result<()> {
     let mut station = FAR_APART.blizzard()?;
     station.set_instruction(CY, &Instruction::PassUnless(vec![]), at(1, 8, 0))?;
     station.sleep_until(at(1, 23, 5))?;
-    assert!(station.sent.iter().all(|message| message.to != Some(CY)));
+    assert!(station.sent.iter().all(|notice| notice.to != Some(CY)));
 
     station.set_instruction(CY, &Instruction::AlwaysAsk, at(1, 23, 5))?;
     assert_eq!(station.sent.last().unwrap().to, Some(CY));

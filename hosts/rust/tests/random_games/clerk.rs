@@ -2,7 +2,7 @@
 //! and knows nothing of outages, says which of them should count.
 use std::time::{Duration, SystemTime};
 
-use station::{at, card, daily, name_of, Backlog, Message, Result, Station};
+use station::{at, card, daily, name_of, Backlog, Notice, Result, Station};
 use stet_referee::{Instruction, Order, Period, Play, Schedule, Target};
 
 use crate::dice::Dice;
@@ -60,18 +60,18 @@ impl Clerk {
         is_accepted
     }
 
-    fn hear(&mut self, message: &Message) {
-        if message.text.contains(" plays ") || message.text.contains(" responds ") {
+    fn hear(&mut self, notice: &Notice) {
+        if notice.text.contains(" plays ") || notice.text.contains(" responds ") {
             self.cards_on_pile += 1;
             self.is_card_fresh = true;
-            self.latest_card = Some(message.at);
-        } else if message.text.ends_with(" resolves.") {
+            self.latest_card = Some(notice.at);
+        } else if notice.text.ends_with(" resolves.") {
             self.cards_on_pile -= 1;
-            self.latest_card = Some(message.at);
-        } else if message.text.contains(" takes back ") {
+            self.latest_card = Some(notice.at);
+        } else if notice.text.contains(" takes back ") {
             self.cards_on_pile -= 1;
             self.is_card_fresh = false;
-        } else if message.text.ends_with(" passes.") {
+        } else if notice.text.ends_with(" passes.") {
             self.is_card_fresh = false;
         }
     }
@@ -163,8 +163,8 @@ impl Table {
 
         let take_back = backlog.take_backs.first().copied();
         self.station = Station::take_over(&self.station.save()?, outage, backlog)?;
-        let mut answers = self.station.sent.drain(..).filter(|message| {
-            ["refused", " plays ", " takes back "].iter().any(|it| message.text.contains(it))
+        let mut answers = self.station.sent.drain(..).filter(|notice| {
+            ["refused", " plays ", " takes back "].iter().any(|it| notice.text.contains(it))
         });
         let mut expect = |to: Option<usize>, text: &str| {
             let answer = answers.next().filter(|it| it.to == to && it.text.contains(text));
@@ -213,7 +213,7 @@ impl Table {
                 self.station.sleep_until(self.now)?;
             }
         }
-        self.station.sent.drain(..).for_each(|message| self.clerk.hear(&message));
+        self.station.sent.drain(..).for_each(|notice| self.clerk.hear(&notice));
 
         let asked = self.station.turn()?.filter(|turn| !self.clerk.always_passes[turn.seat]);
         assert_eq!(self.station.referee.question()?, asked, "seed {}", self.seed);

@@ -1,7 +1,7 @@
 //! Plays random games whose timer runs late.
 use std::time::{Duration, SystemTime};
 
-use station::{at, card, daily, Backlog, Message, Result, Station};
+use station::{at, card, daily, Backlog, Notice, Result, Station};
 use stet_referee::{Instruction, Order, Period, Schedule, Target};
 
 use crate::dice::Dice;
@@ -87,7 +87,7 @@ fn run_the_timer(station: &mut Station, allowance: Duration, now: SystemTime) ->
 }
 
 /// Messages arrive before and after each deadline. Returns what the whole table heard.
-fn play_a_game(seed: u64, has_secrets: bool) -> Result<Vec<Message>> {
+fn play_a_game(seed: u64, has_secrets: bool) -> Result<Vec<Notice>> {
     let (mut dice, mut secret_dice) = (Dice(seed), Dice(!seed));
     let (players, allowance) = (2 + seed % 5, dice.allowance());
     let mut station = new_game(&mut dice, players, allowance)?;
@@ -109,15 +109,15 @@ fn play_a_game(seed: u64, has_secrets: bool) -> Result<Vec<Message>> {
 
         let (before, heard) = (station.turn()?.map(|turn| turn.id), station.sent.len());
         send_openly(&mut dice, &mut station, seat, now)?;
-        for message in &station.sent[heard..] {
-            let is_pass = message.text.ends_with(" passes.");
-            assert!(message.at == now && !is_pass, "seed {seed}: {message:?}");
+        for notice in &station.sent[heard..] {
+            let is_pass = notice.text.ends_with(" passes.");
+            assert!(notice.at == now && !is_pass, "seed {seed}: {notice:?}");
         }
         if let Some(turn) = station.turn()?.filter(|turn| Some(turn.id) != before) {
             assert!(turn.deadline >= Some(now + allowance), "seed {seed}: a turn was cut short");
         }
     }
-    Ok(station.sent.into_iter().filter(|message| message.to.is_none()).collect())
+    Ok(station.sent.into_iter().filter(|notice| notice.to.is_none()).collect())
 }
 
 #[test]

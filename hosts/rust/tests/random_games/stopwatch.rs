@@ -2,7 +2,7 @@
 //! stopwatch times every turn.
 use std::time::{Duration, SystemTime, UNIX_EPOCH};
 
-use station::{at, card, daily, day_and_time, name_of, Backlog, Message, Result, Station};
+use station::{at, card, daily, day_and_time, name_of, Backlog, Notice, Result, Station};
 use stet_referee::{Instruction, Order, Period, Schedule, Target};
 
 use crate::dice::Dice;
@@ -88,19 +88,19 @@ impl Stopwatch {
     }
 
     /// Every deadline and every pass has to give its player exactly their allowance.
-    fn check(&mut self, message: &Message, seed: u64) {
-        self.run_until(message.at);
-        if let Some((name, time)) = message.text.split_once(" has until ") {
+    fn check(&mut self, notice: &Notice, seed: u64) {
+        self.run_until(notice.at);
+        if let Some((name, time)) = notice.text.split_once(" has until ") {
             let seat = (0..self.hours.len()).find(|seat| name_of(*seat) == name).unwrap();
             assert_eq!(time, day_and_time(self.deadline(seat)) + ".", "seed {seed}: {name}'s time");
             self.seat = Some(seat);
-        } else if message.to.is_none() {
-            if message.text.ends_with(" passes.") {
-                assert_eq!(self.used, ALLOWANCE, "seed {seed}: {message:?}");
+        } else if notice.to.is_none() {
+            if notice.text.ends_with(" passes.") {
+                assert_eq!(self.used, ALLOWANCE, "seed {seed}: {notice:?}");
             }
             (self.seat, self.used) = (None, Duration::ZERO);
             self.is_card_fresh =
-                [" plays ", " responds "].iter().any(|it| message.text.contains(it));
+                [" plays ", " responds "].iter().any(|it| notice.text.contains(it));
         }
     }
 }
@@ -139,9 +139,9 @@ fn play_a_game(seed: u64, order: Order) -> Result<()> {
         now = take_a_step(&mut dice, &mut station, &mut watch, now, step)?;
 
         // The table hears of nothing in the past, and a turn that it hears of is still all to come.
-        for message in &station.sent {
-            assert!((began..=now).contains(&message.at), "seed {seed}: {message:?}");
-            watch.check(message, seed);
+        for notice in &station.sent {
+            assert!((began..=now).contains(&notice.at), "seed {seed}: {notice:?}");
+            watch.check(notice, seed);
         }
         watch.run_until(now);
         let turn = station.turn()?.filter(|turn| Some(turn.id) != before.as_ref().map(|it| it.id));
