@@ -1,18 +1,25 @@
 //! A small version of the station's program. It knows the cards and writes the messages, and leaves
 //! every question of order and time to the referee.
+//!
+//! This file is the part to copy. The three modules have the demo's calendar, cards and players,
+//! which are for you to replace.
+pub mod calendar;
+pub mod cards;
+pub mod players;
+
 use std::error::Error;
 use std::time::{Duration, SystemTime, UNIX_EPOCH};
 
 use stet_referee::{
-    restore_game, save_game, Contents, Effect, EffectId, ExpectedTurn, Inbox, Instruction, Message,
-    Order, Period, Play, Referee, Schedule, Status, Target, Turn, TurnId,
+    restore_game, save_game, Contents, EffectId, ExpectedTurn, Inbox, Instruction, Message, Order,
+    Period, Play, Referee, Schedule, Status, Turn, TurnId,
 };
 
-pub type Result<T> = std::result::Result<T, Box<dyn Error>>;
+use crate::calendar::day_and_time;
+use crate::cards::canceled_by;
+use crate::players::name_of;
 
-pub const ANN: usize = 0;
-pub const BOB: usize = 1;
-pub const CY: usize = 2;
+pub type Result<T> = std::result::Result<T, Box<dyn Error>>;
 
 /// What the station sends out. A `Message` is what comes in.
 #[derive(Clone, Debug, PartialEq)]
@@ -278,41 +285,4 @@ fn micros_since_1970(time: SystemTime) -> i128 {
         Ok(after) => after.as_micros() as i128,
         Err(before) => -(before.duration().as_micros() as i128),
     }
-}
-
-/// The one card rule that matters to the pile: a Forecast cancels the effects that it targets.
-fn canceled_by(effect: &Effect) -> Vec<EffectId> {
-    let id_of = |target: &Target| match target {
-        Target::Effect(id) if effect.play.card == "Forecast" => Some(*id),
-        _ => None,
-    };
-    effect.play.targets.iter().filter_map(id_of).collect()
-}
-
-pub fn name_of(seat: usize) -> String {
-    match seat {
-        ANN => "Ann".into(),
-        BOB => "Bob".into(),
-        CY => "Cy".into(),
-        _ => format!("Seat {seat}"),
-    }
-}
-
-pub fn card(seat: usize, name: &str, target: Target) -> Play {
-    Play { seat, card: name.into(), tags: Vec::new(), targets: vec![target] }
-}
-
-/// A time on the station's calendar, which here begins with day 0 at the epoch.
-pub fn at(day: u64, hour: u64, minute: u64) -> SystemTime {
-    UNIX_EPOCH + Duration::from_secs(((day * 24 + hour) * 60 + minute) * 60)
-}
-
-/// The same hours on each of the first `days` days. An `until` over 24 runs past midnight.
-pub fn daily(from: u64, until: u64, days: u64) -> Vec<Period> {
-    (0..days).map(|day| Period { from: at(day, from, 0), until: at(day, until, 0) }).collect()
-}
-
-pub fn day_and_time(time: SystemTime) -> String {
-    let minutes = time.duration_since(UNIX_EPOCH).expect("a time on the calendar").as_secs() / 60;
-    format!("day {} {:02}:{:02}", minutes / (24 * 60), minutes / 60 % 24, minutes % 60)
 }

@@ -1,7 +1,10 @@
 //! Plays out one attack and its counter on a simulated clock, and prints the messages.
 use std::time::Duration;
 
-use station::{at, card, daily, day_and_time, name_of, Result, Station, ANN, BOB, CY};
+use station::calendar::{at, daily, day_and_time};
+use station::cards::card;
+use station::players::{name_of, ANN, BOB, CY};
+use station::{Result, Station};
 use stet_referee::{Instruction, Period, Schedule, Target, Trigger};
 
 fn main() -> Result<()> {

@@ -1,7 +1,9 @@
 //! A game far larger than any station's: 100 players, 30 years of rotas and a pile of 1,000 cards.
 use std::time::{Duration, Instant};
 
-use station::{at, card, daily, Backlog, Result, Station};
+use station::calendar::{at, daily};
+use station::cards::card;
+use station::{Backlog, Result, Station};
 use stet_referee::{Instruction, Order, Period, Referee, Schedule, Status, Target, Trigger};
 
 const PLAYERS: usize = 100;

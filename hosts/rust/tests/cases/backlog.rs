@@ -1,5 +1,8 @@
 //! The messages that waited out an outage, and the order in which they're handled.
-use station::{at, card, Backlog, Result, ANN, BOB, CY};
+use station::calendar::at;
+use station::cards::card;
+use station::players::{ANN, BOB, CY};
+use station::{Backlog, Result};
 use stet_referee::{EffectId, Order, Target};
 
 use crate::helpers::*;

@@ -1,7 +1,10 @@
 //! How the library's refusals and bad arguments reach Rust.
 use std::time::Duration;
 
-use station::{at, card, Result, ANN, BOB, CY};
+use station::calendar::at;
+use station::cards::card;
+use station::players::{ANN, BOB, CY};
+use station::Result;
 use stet_referee::{stet, Period, Referee, Refusal, Schedule, Target};
 
 use crate::helpers::*;

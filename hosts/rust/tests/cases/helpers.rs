@@ -1,7 +1,10 @@
 //! What the cases share.
 use std::time::{Duration, SystemTime};
 
-use station::{at, card, daily, day_and_time, name_of, Backlog, Result, Station, ANN, CY};
+use station::calendar::{at, daily, day_and_time};
+use station::cards::card;
+use station::players::{name_of, ANN, CY};
+use station::{Backlog, Result, Station};
 use stet_referee::{EffectId, Order, Period, Play, Schedule, Target};
 
 /// The messages call her "Seat 3".

@@ -1,5 +1,8 @@
 //! Messages that are late, repeated or misdated, when they haven't waited out an outage.
-use station::{at, card, daily, Backlog, Result, ANN, BOB, CY};
+use station::calendar::{at, daily};
+use station::cards::card;
+use station::players::{ANN, BOB, CY};
+use station::{Backlog, Result};
 use stet_referee::{Instruction, Order, Schedule, Target};
 
 use crate::helpers::*;

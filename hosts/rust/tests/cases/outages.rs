@@ -1,5 +1,7 @@
 //! What an outage does to the turn in progress and its time.
-use station::{at, Backlog, Result, BOB};
+use station::calendar::at;
+use station::players::BOB;
+use station::{Backlog, Result};
 use stet_referee::Referee;
 
 use crate::helpers::*;

@@ -1,7 +1,9 @@
 //! Damaged saves, and those that earlier builds wrote.
 use std::time::Duration;
 
-use station::{at, Backlog, Result, Station, ANN, CY};
+use station::calendar::at;
+use station::players::{ANN, CY};
+use station::{Backlog, Result, Station};
 use stet_referee::{stet, Instruction, Period, Referee};
 
 use crate::helpers::*;

@@ -1,5 +1,7 @@
 //! Nobody can tell how a player passed, or that a secret message came.
-use station::{at, Backlog, Notice, Result, Station, ANN, BOB, CY};
+use station::calendar::at;
+use station::players::{ANN, BOB, CY};
+use station::{Backlog, Notice, Result, Station};
 use stet_referee::{Instruction, Schedule};
 
 use crate::helpers::*;

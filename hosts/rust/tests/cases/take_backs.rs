@@ -1,5 +1,7 @@
 //! Taking a card back.
-use station::{at, Result, ANN, CY};
+use station::calendar::at;
+use station::players::{ANN, CY};
+use station::Result;
 use stet_referee::Instruction;
 
 use crate::helpers::*;

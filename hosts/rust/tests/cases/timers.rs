@@ -1,5 +1,7 @@
 //! When the next turn begins, after a timer that's late.
-use station::{at, Backlog, Result, ANN, BOB, CY};
+use station::calendar::at;
+use station::players::{ANN, BOB, CY};
+use station::{Backlog, Result};
 
 use crate::helpers::*;
 

@@ -1,5 +1,8 @@
 //! Who gets each turn and is asked, the choice of order, and the outlook.
-use station::{at, card, daily, Result, Station, ANN, BOB, CY};
+use station::calendar::{at, daily};
+use station::cards::card;
+use station::players::{ANN, BOB, CY};
+use station::{Result, Station};
 use stet_referee::{Instruction, Order, Schedule, Target};
 
 use crate::helpers::*;

@@ -2,7 +2,10 @@
 //! and knows nothing of outages, says which of them should count.
 use std::time::{Duration, SystemTime};
 
-use station::{at, card, daily, name_of, Backlog, Notice, Result, Station};
+use station::calendar::{at, daily};
+use station::cards::card;
+use station::players::name_of;
+use station::{Backlog, Notice, Result, Station};
 use stet_referee::{Instruction, Order, Period, Play, Schedule, Target};
 
 use crate::dice::Dice;

@@ -1,7 +1,9 @@
 //! Plays random games whose timer runs late.
 use std::time::{Duration, SystemTime};
 
-use station::{at, card, daily, Backlog, Notice, Result, Station};
+use station::calendar::{at, daily};
+use station::cards::card;
+use station::{Backlog, Notice, Result, Station};
 use stet_referee::{Instruction, Order, Period, Schedule, Target};
 
 use crate::dice::Dice;

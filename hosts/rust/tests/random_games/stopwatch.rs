@@ -2,7 +2,10 @@
 //! stopwatch times every turn.
 use std::time::{Duration, SystemTime, UNIX_EPOCH};
 
-use station::{at, card, daily, day_and_time, name_of, Backlog, Notice, Result, Station};
+use station::calendar::{at, daily, day_and_time};
+use station::cards::card;
+use station::players::name_of;
+use station::{Backlog, Notice, Result, Station};
 use stet_referee::{Instruction, Order, Period, Schedule, Target};
 
 use crate::dice::Dice;
