@@ -1,13 +1,13 @@
 // The two orders of turns and the outlook, at the table of three shifts.
 
-import ../helpers { ann, between, bob, cy, di }
+import ../helpers {
+  ann, at, between, blizzard, blizzard_by_hours, bob, cy, daily, di, expect_round, idle_referee,
+  outlook_of, rotas, turn_of,
+}
 import ../hours { Period, Schedule }
 import ../order { Order }
 import ../pile { EffectId, Play }
 import ../referee { Referee }
-import ./shifts {
-  at, blizzard, blizzard_by_hours, daily, expect_round, idle_referee, outlook_of, rotas, turn_of,
-}
 
 test "turns go by seat until the table chooses, which it can't while the pile is in use" {
   var referee = blizzard(rotas(), none, at(0, 9, 0))
@@ -25,7 +25,7 @@ test "turns go by seat until the table chooses, which it can't while the pile is
 }
 
 test "a choice of order is dated, may be repeated, is saved and can be taken back" {
-  var referee = idle_referee()
+  var referee = idle_referee(rotas())
   for now in [at(0, 8, 10), at(0, 8, 20)] { referee.set_order(:by_hours, now) }
   expect referee.set_order(:by_seat, at(0, 8, 19)) fails :clock_went_back
   expect referee.play(Play { seat: ann, card: "Flare" }, at(0, 8, 19)) fails :clock_went_back
@@ -107,7 +107,7 @@ test "a response and a resolution each start a round, which may begin with the c
 test "new hours count when the next turn is given, and never take away the one in progress" {
   var referee = blizzard_by_hours()
   turn = turn_of(referee)
-  referee.set_schedule(bob, Schedule { free: daily(0).free + [between(9, 10)] }, at(0, 9, 10))
+  referee.set_schedule(bob, Schedule { free: daily(0, 4).free + [between(9, 10)] }, at(0, 9, 10))
   var undisturbed = copy referee
   expect_round(edit undisturbed, [
     (di, at(0, 9, 30)),
@@ -117,7 +117,7 @@ test "new hours count when the next turn is given, and never take away the one i
   ])
 
   shifts: List<Period> = [Period { from: at(0, 9, 20), until: at(0, 12, 0) }]
-  referee.set_schedule(di, Schedule { ..daily(8), shifts }, at(0, 9, 20))
+  referee.set_schedule(di, Schedule { ..daily(8, 12), shifts }, at(0, 9, 20))
   if each(false, true) { referee = Referee.restore(referee.save()) }
   expect turn_of(referee).id == turn.id
   expect_round(edit referee, [
@@ -130,7 +130,7 @@ test "new hours count when the next turn is given, and never take away the one i
 
 test "a caller who oversleeps gives the next turn by the time when it woke" {
   var referee = blizzard_by_hours()
-  referee.set_schedule(bob, daily(0), at(0, 11, 50))
+  referee.set_schedule(bob, daily(0, 4), at(0, 11, 50))
   expect outlook_of(referee)
     == [(di, at(0, 9, 30)), (cy, at(0, 16, 30)), (bob, at(1, 0, 30)), (ann, at(1, 8, 30))]
   expect referee.advance(at(0, 11, 50))?.seat == di
@@ -149,7 +149,7 @@ test "an outage leaves the turn with its player" {
 }
 
 fn rotas_without_bob_and_di() -> List<Schedule> {
-  [daily(8), Schedule { free: [] }, daily(16), Schedule { free: [] }]
+  [daily(8, 12), Schedule { free: [] }, daily(16, 20), Schedule { free: [] }]
 }
 
 test "players with no free hours come last, and aren't skipped" {
@@ -171,7 +171,7 @@ test "after a turn with no deadline, the outlook has the rest in seat order with
 }
 
 test "the outlook is empty on an empty pile" {
-  var referee = idle_referee()
+  var referee = idle_referee(rotas())
   referee.set_order(each(Order.all), at(0, 8, 0))
   expect referee.outlook().is_empty()
 }

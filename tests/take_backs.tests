@@ -1,9 +1,10 @@
 // Taking a card back, at the table of three shifts.
 
-import ../helpers { ann, bob, cy, di, hour }
+import ../helpers {
+  ann, at, blizzard, blizzard_by_hours, bob, cy, di, expect_round, hour, rotas, turn_of,
+}
 import ../pile { Effect, EffectId, Play }
 import ../referee { Referee }
-import ./shifts { at, blizzard, blizzard_by_hours, expect_round, rotas, turn_of }
 
 const blizzard_id = EffectId(1)
 
