@@ -62,3 +62,18 @@ pub fn expect_round(edit referee: Referee, turns: [(Seat, Moment)]) {
 
   expect referee.status() is :ready(_) and referee.outlook().is_empty()
 }
+
+// The save with a byte added, cut short at each size, and with each bit flipped.
+pub fn damaged_copies(saved: [u8]) -> List<List<u8>> {
+  var copies: List<List<u8>> = [saved + [0]]
+  for index, byte in saved {
+    copies.push(saved[..index])
+    for bit in 0..8 {
+      var damaged = copy saved
+      damaged[index] = byte ^ (1 << bit)
+      copies.push(damaged)
+    }
+  }
+
+  copies
+}

@@ -1,4 +1,4 @@
-import ./helpers { always_free, ann, bob, hour }
+import ./helpers { always_free, ann, bob, damaged_copies, hour }
 import ./pile { EffectId }
 
 fn new_referee() -> Referee { Referee.new([always_free(), always_free()], 1h, hour(0)) }
@@ -76,15 +76,7 @@ test "after a referee's own save, nothing counts that's dated up to its latest c
 
 test "a damaged save is refused, with or without an inbox" {
   saved = each(save_game(new_referee(), Inbox.new(hour(0))), new_referee().save())
-  expect restore_game(saved + [0]) fails NotASavedGame {}
-  for at, byte in saved {
-    expect restore_game(saved[..at]) fails NotASavedGame {}
-    for bit in 0..8 {
-      var damaged = copy saved
-      damaged[at] = byte ^ (1 << bit)
-      expect restore_game(damaged) fails NotASavedGame {}
-    }
-  }
+  for damaged in damaged_copies(saved) { expect restore_game(damaged) fails NotASavedGame {} }
 }
 
 test "a referee can't be restored by itself from a save that has an inbox" {

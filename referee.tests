@@ -1,6 +1,6 @@
 import codec
 
-import ./helpers { always_free, ann, bob, cy, hour }
+import ./helpers { always_free, ann, bob, cy, damaged_copies, hour }
 
 test "a card is played, passed by both players and resolved" {
   var referee = Referee.new([always_free(), always_free()], 1h, hour(0))
@@ -123,21 +123,9 @@ test "a restored game keeps its turn and its secrets" {
   expect after.advance(hour(2))?.seat == cy and after.question()?.seat == ann
 }
 
-test "a save that was cut short is refused" {
-  saved = blizzard_referee().save()
-  for size in 0..saved.size { expect Referee.restore(saved[..size]) fails NotASavedGame {} }
-}
-
-test "a save is refused if any bit has flipped, or if it has grown" {
-  saved = referee_with_secrets().save()
-  expect Referee.restore(saved + [0]) fails NotASavedGame {}
-  for at, byte in saved {
-    for bit in 0..8 {
-      var damaged = copy saved
-      damaged[at] = byte ^ (1 << bit)
-      expect Referee.restore(damaged) fails NotASavedGame {}
-    }
-  }
+test "a save is refused if it was cut short, has grown or has a flipped bit" {
+  saved = each(blizzard_referee(), referee_with_secrets()).save()
+  for damaged in damaged_copies(saved) { expect Referee.restore(damaged) fails NotASavedGame {} }
 }
 
 test "a save is refused if a stretch of it has been wiped" {
