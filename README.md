@@ -180,7 +180,7 @@ from a pass, an instruction or the save that followed one, or the new deadline w
 
 ## What's proved
 
-The claims are on the calls in referee.stet and inbox.stet, and those about a whole game are in
+The claims are on the library's calls, and those about a whole game are in
 proved.stet. They hold for any number of players, cards and periods. They cover the library, and not
 the Rust caller. One rule comes before all those below: the referee always refuses a report whose
 time is before the game's latest change.

@@ -4,7 +4,7 @@ import ./game { Pass, Turn }
 import ./hours { Period, Schedule }
 import ./order { Order }
 import ./pile { Play, Seat }
-import ./referee { Referee }
+import ./rulings { Referee }
 
 pub const ann = 0
 pub const bob = 1

@@ -6,12 +6,11 @@ must terminate
 
 import bytes { Bytes }
 
-import ./checksum
 import ./game { Refusal }
 import ./hours { Schedule }
 import ./instructions { Instruction }
 import ./pile { Play, Seat }
-import ./referee { NotASavedGame, Referee }
+import ./rulings { Referee }
 
 // The date on a message, in microseconds since 1970. A wrong clock can give one that's too far off
 // to be a Moment.
@@ -40,7 +39,7 @@ Stale is Shown {
 // Messages of one kind. Those dated before `earliest` can never count, so they may be forgotten.
 type Log { earliest: Date? = none, handled: Set<Message> = Set() }
 
-Log is Bytes
+pub Log is Bytes
 
 // Notes the message as handled, and fails if it's a repeat or `date` is too old.
 fn Log.admit(edit self, message: Message, date: Date, too_old: Stale) fails Stale {
@@ -68,7 +67,7 @@ pub type Inbox {
   instructions: Map<Seat, Log> = Map(),
 }
 
-Inbox is Bytes
+pub Inbox is Bytes
 
 // Makes the inbox for a game that begins now.
 export fn Inbox.new(now: Moment) -> Inbox {
@@ -78,6 +77,11 @@ export fn Inbox.new(now: Moment) -> Inbox {
   }
 
   Inbox { began: now }
+}
+
+// Makes the inbox for a game that had none until `last_changed`, so nothing says what it handled.
+pub fn Inbox.unrecorded(last_changed: Moment) -> Inbox {
+  Inbox { began: last_changed, unrecorded_until: last_changed }
 }
 
 // Reports a message to the referee at `now`, unless it's stale. If either refuses it, the referee
@@ -140,37 +144,6 @@ export fn Inbox.note_resolution(edit self, now: Moment) {
   }
 
   @plays.close_before(now.micros())
-}
-
-data SavedGame { referee: Referee, inbox: Inbox }
-
-SavedGame is Bytes
-
-// Returns a referee and its inbox as bytes, for `restore_game`. Keep them after each message, even
-// one that's refused. They hold the secrets, and aren't encrypted.
-export fn save_game(referee: Referee, inbox: Inbox) -> List<u8> {
-  claim checksum.is_intact(result)
-    and bytes.spells(checksum.contents_of(result), SavedGame { referee, inbox })
-
-  checksum.wrap(bytes.encode(SavedGame { referee: copy referee, inbox: copy inbox }))
-}
-
-// Carries on from `save_game` or from a referee's own save. That has no messages, so any that's
-// dated at or before its latest change is then refused.
-export fn restore_game(saved: [u8]) -> (Referee, Inbox) fails NotASavedGame {
-  claim every game: SavedGame {
-    if checksum.is_intact(saved) and bytes.spells(checksum.contents_of(saved), game) {
-      succeeds and result.0 == game.referee and result.1 == game.inbox
-    }
-  }
-
-  claim if succeeds { checksum.is_intact(saved) }
-
-  contents = checksum.unwrap(saved) else fail NotASavedGame {}
-  if bytes.try_decode<SavedGame>(contents) is some(game) { return (game.referee, game.inbox) }
-
-  referee = Referee.restore(saved)
-  (referee, Inbox { began: referee.last_changed(), unrecorded_until: referee.last_changed() })
 }
 
 // The terms that the claims use.

@@ -1,5 +1,7 @@
 import ./helpers { always_free, ann, bob, damaged_copies, hour }
 import ./pile { EffectId }
+import ./referee { restore_game, save_game }
+import ./rulings { NotASavedGame }
 
 fn new_referee() -> Referee { Referee.new([always_free(), always_free()], 1h, hour(0)) }
 

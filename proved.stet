@@ -5,11 +5,12 @@ import ./checksum
 import ./game { Pass, Refusal, TurnId }
 import ./hours { Allowance, Period, Schedule }
 import ./ids
-import ./inbox { Inbox, Message, restore_game, save_game }
+import ./inbox { Inbox, Message }
 import ./instructions { Instruction }
 import ./order { Order }
 import ./pile { Effect, EffectId, Play, Resolution, Seat }
-import ./referee { Referee }
+import ./referee { restore_game, save_game }
+import ./rulings { Referee }
 
 // Each call that changes a referee.
 pub type Report =

@@ -10,7 +10,7 @@ import ../instructions { Instruction, Trigger }
 import ../order { Order }
 import ../pile { Effect, EffectId, Play, Resolution, Target }
 import ../proved { Report, answer }
-import ../referee { Referee }
+import ../rulings { Referee }
 
 data Span { from: Int, until: Int }
 

@@ -7,7 +7,7 @@ import ../helpers {
 import ../hours { Period, Schedule }
 import ../order { Order }
 import ../pile { EffectId, Play }
-import ../referee { Referee }
+import ../rulings { Referee }
 
 test "turns go by seat until the table chooses, which it can't while the pile is in use" {
   var referee = blizzard(rotas(), none, at(0, 9, 0))

@@ -4,7 +4,7 @@ import ../game { Pass, Turn, TurnId }
 import ../helpers { ann, at, between, blizzard, bob, cy, daily, idle_referee, turn_of }
 import ../hours { Period, Schedule }
 import ../pile { Play }
-import ../referee { Referee }
+import ../rulings { Referee }
 
 fn day_rotas() -> List<Schedule> { List.filled(3, daily(8, 20)) }
 

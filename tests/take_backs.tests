@@ -4,7 +4,7 @@ import ../helpers {
   ann, at, blizzard, blizzard_by_hours, bob, cy, di, expect_round, hour, rotas, turn_of,
 }
 import ../pile { Effect, EffectId, Play }
-import ../referee { Referee }
+import ../rulings { Referee }
 
 const blizzard_id = EffectId(1)
 
