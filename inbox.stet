@@ -36,17 +36,14 @@ Stale is Shown {
   }
 }
 
-// Messages of one kind. Those dated before `earliest` can never count, so they may be forgotten.
+// The plays, or one player's schedules or instructions. `earliest` is when the latest card was
+// played or resolved, or the date of the last one that was accepted. Any that's dated before that
+// can never count, so it may be forgotten.
 type Log { earliest: Date? = none, handled: Set<Message> = Set() }
 
 pub Log is Bytes
 
-// Notes the message as handled, and fails if it's a repeat or `date` is too old.
-fn Log.admit(edit self, message: Message, date: Date, too_old: Stale) fails Stale {
-  is_new = @handled.add(message)
-  if @earliest is some(earliest) and date < earliest { fail too_old }
-  if not is_new { fail Stale.repeat }
-}
+fn Log.is_closed_to(self, date: Date) -> Bool { @earliest is some(earliest) and date < earliest }
 
 // This never moves back, even if the clock does, or a message that was forgotten could count again.
 fn Log.close_before(edit self, date: Date) {
@@ -57,7 +54,7 @@ fn Log.close_before(edit self, date: Date) {
 
 // The messages of one game.
 pub type Inbox {
-  // The first schedules date from then.
+  // No schedule that's dated before this counts, since the game began with newer ones.
   began: Moment,
   // If the game was taken over from a save that had no inbox, this is that save's latest change.
   unrecorded_until: Moment? = none,
@@ -111,26 +108,36 @@ export fn Inbox.deliver(edit self, edit referee: Referee, message: Message, now:
 
   if @unrecorded_until is some(end) and message.dated <= end.micros() { fail Stale.unrecorded }
 
-  // Otherwise a date that's far ahead would shut out all of its player's later messages.
-  sent = min(message.dated, now.micros())
-  match message.contents {
-    :play(play) => {
-      @plays.admit(message, message.dated, :before_latest_card)
-      _ = referee.play(play, now)
-      @plays.close_before(now.micros())
-    }
-    :schedule(seat, schedule) => {
-      edit log = @schedules.get_or_insert(seat, Log { earliest: @began.micros() })
-      log.admit(message, sent, :before_last_accepted)
-      referee.set_schedule(seat, schedule, now)
-      log.close_before(sent)
-    }
-    :instruction(seat, instruction) => {
-      edit log = @instructions.get_or_insert(seat, Log {})
-      log.admit(message, sent, :before_last_accepted)
-      referee.set_instruction(seat, instruction)
-      log.close_before(sent)
-    }
+  // A date that's far ahead mustn't shut out its player's later schedules or instructions.
+  is_play = message.contents is :play(_)
+  sent = if is_play { message.dated } else { min(message.dated, now.micros()) }
+  predates_game = message.contents is :schedule(_, _) and sent < @began.micros()
+
+  edit log = @open_log(message.contents)
+  is_new = log.handled.add(message)
+  if predates_game or log.is_closed_to(sent) {
+    fail if is_play { Stale.before_latest_card } else { Stale.before_last_accepted }
+  }
+
+  if not is_new { fail Stale.repeat }
+
+  report(edit referee, message.contents, now)
+  log.close_before(if is_play { now.micros() } else { sent })
+}
+
+fn Inbox.open_log(edit self, contents: Contents) -> edit Log {
+  match contents {
+    :play(_) => @plays
+    :schedule(seat, _) => @schedules.get_or_insert(seat, Log {})
+    :instruction(seat, _) => @instructions.get_or_insert(seat, Log {})
+  }
+}
+
+fn report(edit referee: Referee, contents: Contents, now: Moment) fails Refusal {
+  match contents {
+    :play(play) => _ = referee.play(play, now)
+    :schedule(seat, schedule) => referee.set_schedule(seat, schedule, now)
+    :instruction(seat, instruction) => referee.set_instruction(seat, instruction)
   }
 }
 
@@ -160,8 +167,8 @@ pub spec fn Inbox.is_stale(self, message: Message) -> Bool {
 }
 
 spec fn Inbox.is_too_old(self, contents: Contents, date: Date) -> Bool {
-  log = @log_for(contents) else return contents is :schedule(_, _) and date < @began.micros()
-  log.earliest is some(earliest) and date < earliest
+  (contents is :schedule(_, _) and date < @began.micros())
+    or (@log_for(contents)?.earliest is some(earliest) and date < earliest)
 }
 
 spec fn Inbox.log_for(self, contents: Contents) -> Log? {
