@@ -223,6 +223,18 @@ fn Game.deadline(self, seat: Seat) -> Moment? {
   @hours[seat].deadline(@turn_began, @allowance)
 }
 
+// Every turn begins here, after a change to the pile or the passes, whose result this returns. It
+// makes that change itself because a game's claims have to hold whenever a method is called, and
+// they don't until the next player has been chosen.
+fn Game.begin_turn<R>(edit self, now: Moment, change: fn(edit Pile, edit List<Seat>) -> R) -> R {
+  outcome = change(edit @pile, edit @passed)
+  @chosen = @order.choose(@pile, @passed, @hours, @allowance, now)
+  @turn_number = ids.after(@turn_number)
+  @turn_began = now
+  @changed_at = now
+  outcome
+}
+
 // Starts a pile.
 pub fn Game.play(edit self, play: Play, now: Moment) -> EffectId fails Refusal {
   if not @pile.effects.is_empty() { fail :pile_in_use }
@@ -244,11 +256,10 @@ fn Game.add_effect(edit self, play: Play, now: Moment) -> EffectId fails Refusal
     }
   }
 
-  id = @pile.add(play)
-  @passed.clear()
-  @chosen = @order.choose(@pile, @passed, @hours, @allowance, now)
-  @begin_turn(now)
-  id
+  @begin_turn(now, (pile, passed) => {
+    passed.clear()
+    pile.add(play)
+  })
 }
 
 // Ends the turn with a pass if its time has run out.
@@ -260,11 +271,9 @@ pub fn Game.advance(edit self, now: Moment) -> Pass? fails Refusal {
   if now < try @deadline(seat) { return none }
 
   pass = Pass { turn: TurnId(@turn_number), seat }
-  @passed.push(seat)
 
-  // The next turn begins now and not at the deadline, since its player can't have been told yet.
-  @chosen = @order.choose(@pile, @passed, @hours, @allowance, now)
-  @begin_turn(now)
+  // The next turn begins at `now`, which is only the deadline if the caller's timer was on time.
+  @begin_turn(now, (_, passed) => passed.push(seat))
   proof if @order is :by_seat { goes_round_the_table(self) }
   pass
 }
@@ -274,11 +283,10 @@ pub fn Game.resolve(edit self, effect: EffectId, cancels: [EffectId], now: Momen
   @check_time(now)
   if not (@status() is :ready(top) and top.id == effect) { fail :not_ready_to_resolve }
 
-  resolution = @pile.resolve_top(cancels)
-  @passed.clear()
-  @chosen = @order.choose(@pile, @passed, @hours, @allowance, now)
-  @begin_turn(now)
-  resolution
+  @begin_turn(now, (pile, passed) => {
+    passed.clear()
+    pile.resolve_top(cancels)
+  })
 }
 
 pub fn Game.take_back(edit self, seat: Seat, effect: EffectId, now: Moment) -> Effect
@@ -291,10 +299,7 @@ pub fn Game.take_back(edit self, seat: Seat, effect: EffectId, now: Moment) -> E
   // If any card has been played since this one, it was a response, even if it has gone again.
   if Int(effect) != @pile.played or not @passed.is_empty() { fail :too_late_to_take_back }
 
-  taken = @pile.remove_top()
-  @chosen = @order.choose(@pile, @passed, @hours, @allowance, now)
-  @begin_turn(now)
-  taken
+  @begin_turn(now, (pile, _) => pile.remove_top())
 }
 
 pub fn Game.set_schedule(edit self, seat: Seat, schedule: Schedule, now: Moment) fails Refusal {
@@ -315,12 +320,6 @@ pub fn Game.set_order(edit self, order: Order, now: Moment) fails Refusal {
   if not @pile.effects.is_empty() { fail :order_in_use }
   @check_time(now)
   @order = order
-  @changed_at = now
-}
-
-fn Game.begin_turn(edit self, now: Moment) {
-  @turn_number = ids.after(@turn_number)
-  @turn_began = now
   @changed_at = now
 }
 
