@@ -12,6 +12,17 @@ pub type Order =
   // To whoever would finish the turn soonest. Ties go as they would by seat.
   | by_hours
 
+// Places count round the table. The seat after `leader` has place 0, and `leader` has the last.
+pub fn seat_at(place: Size, leader: Seat, seats: Size) -> Seat {
+  proved require leader < seats
+
+  (leader + 1 + place) % seats
+}
+
+pub spec fn place_of(seat: Int, leader: Int, seats: Int) -> Int {
+  seat - leader - 1 + if seat > leader { 0 } else { seats }
+}
+
 // Going round the table from the seat after `leader`, `seat` comes before `other`.
 pub spec fn sits_before(seat: Int, other: Int, leader: Int) -> Bool {
   if (seat > leader) == (other > leader) { seat < other } else { seat > leader }
@@ -84,18 +95,14 @@ pub fn yet_to_pass(seats: Size, leader: Seat, passed: [Seat]) -> List<Seat> {
   var waiting = List<Seat>()
   for place in 0..seats {
     invariant every seat in waiting {
-      seat < seats
-        and not passed.has(seat)
-        and seat - leader - 1 + (if seat > leader { 0 } else { seats }) < place
+      seat < seats and not passed.has(seat) and place_of(seat, leader, seats) < place
     }
 
     invariant every seat in 0..seats {
-      if seat - leader - 1 + (if seat > leader { 0 } else { seats }) < place {
-        passed.has(seat) or waiting.has(seat)
-      }
+      if place_of(seat, leader, seats) < place { passed.has(seat) or waiting.has(seat) }
     }
 
-    seat = (leader + 1 + place) % seats
+    seat = seat_at(place, leader, seats)
     if not passed.has(seat) { waiting.push(seat) }
   }
 
