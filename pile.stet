@@ -6,7 +6,8 @@ import bytes { Bytes }
 
 import ./ids
 
-// A player's place at the table, counted from 0 in the order that turns go round.
+// Where a player sits at the table, counted from 0. Seats give the order of turns, unless those go
+// by hours, and then they only settle ties.
 pub type Seat = Size
 
 // Names an effect. Later effects have higher numbers, and a game never uses one twice.

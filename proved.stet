@@ -12,6 +12,8 @@ import ./pile { Effect, EffectId, Play, Resolution, Seat }
 import ./referee { restore_game, save_game }
 import ./rulings { Referee }
 
+// All that can happen to a game.
+
 // Each call that changes a referee.
 pub type Report =
   | play(Play, Moment)
@@ -54,26 +56,21 @@ pub fn answer(edit referee: Referee, report: Report) -> Answer {
   :done
 }
 
-// A panic would cost the caller the game, and the other claims say nothing about one.
-pub fn no_report_crashes(edit referee: Referee, report: Report) {
-  claim never panics except [ids.used_up]
+// Each thing that can happen to a game that has an inbox.
+pub type Event = deliver(Message, Moment) | note_resolution(Moment) | report(Report)
 
-  _ = answer(edit referee, report)
+// Returns whether it was accepted.
+fn happen(edit inbox: Inbox, edit referee: Referee, event: Event) -> Bool {
+  match event {
+    :deliver(message, now) => inbox.deliver(edit referee, message, now) catch _ { return false }
+    :note_resolution(now) => inbox.note_resolution(now)
+    :report(report) => return answer(edit referee, report) is not :refused(_)
+  }
+
+  true
 }
 
-pub fn no_look_crashes(referee: Referee, now: Moment) {
-  claim never panics
-
-  _ = (referee.status(), referee.question(), referee.pile(), referee.passed(), referee.save())
-  _ = (referee.order(), referee.outlook(), referee.timer_time(now), referee.last_changed())
-}
-
-pub fn no_start_crashes(schedules: [Schedule], allowance: Allowance, now: Moment, saved: [u8]) {
-  claim never panics
-
-  if schedules.size >= 2 { _ = Referee.new(schedules, allowance, now) }
-  _ = Referee.restore(saved) catch _ {}
-}
+// Secrets.
 
 // One referee gets every report. The other may start with other secrets, and never hears of a pass
 // or an instruction. They give the same answers and show the table the same things, all game long.
@@ -114,6 +111,38 @@ fn look_alike(a: Referee, b: Referee, now: Moment) -> Bool {
     and a.timer_time(now) == b.timer_time(now)
     and a.last_changed() == b.last_changed()
 }
+
+// Whether an instruction is accepted or refused, it changes nothing that isn't secret.
+pub fn an_instruction_leaves_only_secrets(
+  edit inbox: Inbox,
+  edit referee: Referee,
+  message: Message,
+  now: Moment,
+) {
+  proved require message.contents is :instruction(_, _)
+
+  claim inbox.differs_only_in_secrets(old inbox) and referee.differs_only_in_secrets(old referee)
+
+  inbox.deliver(edit referee, message, now) catch _ {}
+}
+
+// Two games that differ only in secrets accept the same plays, schedules and reports, and still
+// differ only in secrets afterward.
+pub fn no_other_message_shows_a_secret(
+  edit told: (Inbox, Referee),
+  edit untold: (Inbox, Referee),
+  event: Event,
+) -> Bool {
+  proved require told.0.differs_only_in_secrets(untold.0), told.1.differs_only_in_secrets(untold.1)
+  proved require not (event is :deliver(message, _) and message.contents is :instruction(_, _))
+
+  claim result
+  claim told.0.differs_only_in_secrets(untold.0) and told.1.differs_only_in_secrets(untold.1)
+
+  happen(edit told.0, edit told.1, event) == happen(edit untold.0, edit untold.1, event)
+}
+
+// Cards.
 
 // No two cards get the same id, however many piles come and go.
 pub fn ids_are_never_reused(edit referee: Referee, reports: [Report]) -> Bool {
@@ -211,8 +240,48 @@ pub fn a_card_is_fresh_until_it_is_answered(
   answered
 }
 
+// Time.
+
+// Once an outage is accepted, no schedule or other report can make its time count against anyone.
+pub fn an_outage_never_counts(edit referee: Referee, outage: Period, later: [Report]) {
+  claim if succeeds { referee.has_written_off(outage) }
+
+  referee.report_outage(outage)
+  for report in later { _ = answer(edit referee, report) }
+}
+
+// If only the clock is reported, every turn is the one that the outlook listed. The round then
+// ends, or else waits at the first turn that had no deadline. For each of the first passes, a timer
+// that's on time is late by one of `delays`. The rest are reported as soon as they can be.
+pub fn a_round_goes_as_the_outlook_said(edit referee: Referee, delays: [Duration]) -> Bool {
+  proved require every delay in delays { referee.is_on_time(delay) }
+
+  claim succeeds and result
+
+  outlook = referee.outlook()
+  for i, expected in outlook {
+    invariant referee.expects(outlook[i..])
+
+    :waiting(turn) = referee.status() else return false
+    if turn.seat != expected.seat or turn.deadline != expected.deadline { return false }
+
+    deadline = turn.deadline else return true
+    now = if delays.get(i) is some(delay) {
+      referee.timer_time(max(deadline + delay, referee.last_changed()))
+    } else {
+      max(deadline, referee.last_changed())
+    }
+
+    if referee.advance(now)?.seat != expected.seat { return false }
+  }
+
+  referee.status() is not :waiting(_)
+}
+
+// Late and repeated messages.
+
 // Once a turn has ended, a response or a pass that names it is refused for the rest of the game.
-pub fn late_messages_are_refused(edit referee: Referee, reports: [Report]) -> Bool {
+pub fn a_turn_that_has_ended_takes_no_answer(edit referee: Referee, reports: [Report]) -> Bool {
   claim result
 
   var ended = List<TurnId>()
@@ -231,105 +300,6 @@ pub fn late_messages_are_refused(edit referee: Referee, reports: [Report]) -> Bo
   }
 
   true
-}
-
-// Once an outage is accepted, no schedule or other report can make its time count against anyone.
-pub fn an_outage_never_counts(edit referee: Referee, outage: Period, later: [Report]) {
-  claim if succeeds { referee.has_written_off(outage) }
-
-  referee.report_outage(outage)
-  for report in later { _ = answer(edit referee, report) }
-}
-
-// If only the clock is reported, and each pass as soon as it can be, every turn is the one that the
-// outlook listed. The round then ends, or else waits at the first turn that had no deadline.
-pub fn a_round_goes_as_the_outlook_said(edit referee: Referee, latest_change: Moment) -> Bool {
-  proved require latest_change == referee.last_changed()
-
-  claim succeeds and result
-
-  outlook = referee.outlook()
-  var now = latest_change
-  for i, expected in outlook {
-    invariant referee.expects(outlook[i..]) and now == referee.last_changed()
-
-    :waiting(turn) = referee.status() else return false
-    if turn.seat != expected.seat or turn.deadline != expected.deadline { return false }
-
-    now = max(now, turn.deadline else return true)
-    if referee.advance(now)?.seat != expected.seat { return false }
-  }
-
-  referee.status() is not :waiting(_)
-}
-
-// The same goes for a timer that's late for each pass, so long as it's on time. `delays` says how
-// late, and the round is followed for as long as they last.
-pub fn a_timer_on_time_keeps_to_the_outlook(edit referee: Referee, delays: [Duration]) -> Bool {
-  proved require every delay in delays { referee.is_on_time(delay) }
-
-  claim succeeds and result
-
-  outlook = referee.outlook()
-  for i, expected in outlook {
-    invariant referee.expects(outlook[i..])
-
-    :waiting(turn) = referee.status() else return false
-    if turn.seat != expected.seat or turn.deadline != expected.deadline { return false }
-
-    deadline = turn.deadline else return true
-    now = max(deadline + (delays.get(i) else return true), referee.last_changed())
-    if referee.advance(referee.timer_time(now))?.seat != expected.seat { return false }
-  }
-
-  referee.status() is not :waiting(_)
-}
-
-pub fn a_restart_loses_nothing(referee: Referee) -> Bool {
-  claim succeeds and result
-
-  Referee.restore(referee.save()) == referee
-}
-
-// Whatever can be restored, and whoever wrote it, is refused if any one of its bytes has changed.
-pub fn a_damaged_save_is_refused(take saved: List<u8>, at: Size, byte: u8) -> Bool {
-  claim result
-
-  _ = Referee.restore(saved) catch _ { return true }
-  if at >= saved.size or saved[at] == byte { return true }
-
-  proof checksum.damage_shows(saved, at, byte)
-  saved[at] = byte
-  _ = Referee.restore(saved) catch _ { return true }
-  false
-}
-
-// Each thing that can happen to a game that has an inbox.
-pub type Event = deliver(Message, Moment) | note_resolution(Moment) | report(Report)
-
-// Returns whether it was accepted.
-fn happen(edit inbox: Inbox, edit referee: Referee, event: Event) -> Bool {
-  match event {
-    :deliver(message, now) => inbox.deliver(edit referee, message, now) catch _ { return false }
-    :note_resolution(now) => inbox.note_resolution(now)
-    :report(report) => return answer(edit referee, report) is not :refused(_)
-  }
-
-  true
-}
-
-pub fn no_event_crashes(
-  edit inbox: Inbox,
-  edit referee: Referee,
-  event: Event,
-  now: Moment,
-  saved: [u8],
-) {
-  claim never panics except [ids.used_up]
-
-  _ = happen(edit inbox, edit referee, event)
-  _ = (Inbox.new(now), save_game(referee, inbox))
-  _ = restore_game(saved) catch _ {}
 }
 
 // Once a message has been accepted or refused, every copy of it is refused, whatever has happened
@@ -355,50 +325,57 @@ pub fn a_message_counts_once_at_most(
   true
 }
 
-// Whether an instruction is accepted or refused, it changes nothing that isn't secret.
-pub fn an_instruction_leaves_only_secrets(
-  edit inbox: Inbox,
-  edit referee: Referee,
-  message: Message,
-  now: Moment,
-) {
-  proved require message.contents is :instruction(_, _)
+// Saves.
 
-  claim inbox.differs_only_in_secrets(old inbox) and referee.differs_only_in_secrets(old referee)
-
-  inbox.deliver(edit referee, message, now) catch _ {}
-}
-
-// Two games that differ only in secrets accept the same plays, schedules and reports, and still
-// differ only in secrets afterward.
-pub fn no_other_message_shows_a_secret(
-  edit told: (Inbox, Referee),
-  edit untold: (Inbox, Referee),
-  event: Event,
-) -> Bool {
-  proved require told.0.differs_only_in_secrets(untold.0), told.1.differs_only_in_secrets(untold.1)
-  proved require not (event is :deliver(message, _) and message.contents is :instruction(_, _))
-
-  claim result
-  claim told.0.differs_only_in_secrets(untold.0) and told.1.differs_only_in_secrets(untold.1)
-
-  happen(edit told.0, edit told.1, event) == happen(edit untold.0, edit untold.1, event)
-}
-
-pub fn a_restart_loses_no_message(referee: Referee, inbox: Inbox) -> Bool {
+pub fn a_restart_loses_nothing(referee: Referee, inbox: Inbox) -> Bool {
   claim succeeds and result
 
-  restore_game(save_game(referee, inbox)) == (referee, inbox)
+  Referee.restore(referee.save()) == referee
+    and restore_game(save_game(referee, inbox)) == (referee, inbox)
 }
 
-pub fn a_damaged_game_is_refused(take saved: List<u8>, at: Size, byte: u8) -> Bool {
+// Whatever can be restored, and whoever wrote it, is refused if any one of its bytes has changed.
+pub fn a_damaged_save_is_refused(take saved: List<u8>, at: Size, byte: u8) -> Bool {
   claim result
 
-  _ = restore_game(saved) catch _ { return true }
-  if at >= saved.size or saved[at] == byte { return true }
+  if not can_be_restored(saved) or at >= saved.size or saved[at] == byte { return true }
 
   proof checksum.damage_shows(saved, at, byte)
   saved[at] = byte
-  _ = restore_game(saved) catch _ { return true }
-  false
+  not can_be_restored(saved)
+}
+
+// Either call accepts it.
+fn can_be_restored(saved: [u8]) -> Bool {
+  _ = Referee.restore(saved) catch _ {
+    _ = restore_game(saved) catch _ { return false }
+  }
+
+  true
+}
+
+// Panics.
+
+// A panic would cost the caller the game, and the other claims say nothing about one.
+pub fn no_event_crashes(edit inbox: Inbox, edit referee: Referee, event: Event) {
+  claim never panics except [ids.used_up]
+
+  _ = happen(edit inbox, edit referee, event)
+}
+
+pub fn no_look_crashes(referee: Referee, inbox: Inbox, now: Moment) {
+  claim never panics
+
+  _ = (referee.status(), referee.question(), referee.pile(), referee.passed(), referee.order())
+  _ = (referee.outlook(), referee.timer_time(now), referee.last_changed())
+  _ = (referee.save(), save_game(referee, inbox))
+}
+
+pub fn no_start_crashes(schedules: [Schedule], allowance: Allowance, now: Moment, saved: [u8]) {
+  claim never panics
+
+  if schedules.size >= 2 { _ = Referee.new(schedules, allowance, now) }
+  _ = Inbox.new(now)
+  _ = Referee.restore(saved) catch _ {}
+  _ = restore_game(saved) catch _ {}
 }

@@ -78,15 +78,15 @@ pub type Referee {
 
 pub Referee is Bytes
 
-// The bytes that were given to `restore` aren't a saved game, or have been damaged.
+// The bytes that were given to `restore` or `restore_game` aren't a saved game, or are damaged.
 pub data NotASavedGame {}
 
 NotASavedGame is Shown {
   fn text(self) -> Text { "those bytes aren't a saved game" }
 }
 
-// Seats one player for each schedule, in the order that turns go round. Each turn lasts until its
-// player has had `allowance` of free time.
+// Seats one player for each schedule, from seat 0 on. Turns go by seat until the table chooses
+// otherwise, and each lasts until its player has had `allowance` of free time.
 export fn Referee.new(schedules: [Schedule], allowance: Allowance, now: Moment) -> Referee {
   require schedules.size >= 2, "a game needs at least two players"
 
@@ -243,8 +243,9 @@ export fn Referee.pass(edit self, turn: TurnId, seat: Seat) fails Refusal {
   @turn_passed_by_hand = turn
 }
 
-// Tells the referee the time. Call it at each turn's deadline, and announce the pass that it
-// returns. Calling it at other times does no harm.
+// Tells the referee the time, and returns the pass to announce if one is due. Call it only from a
+// timer that's set for the deadline, with what `timer_time` returns, or at the end of an outage. If
+// you call it because a message has arrived, an overdue pass can show that a secret one came.
 export fn Referee.advance(edit self, now: Moment) -> Pass? fails Refusal {
   claim fails == (now < old @game.changed_at)
   claim if succeeds {
@@ -438,14 +439,16 @@ export fn Referee.set_instruction(edit self, seat: Seat, instruction: Instructio
   @instructions[seat] = instruction
 }
 
-// Returns the whole game as bytes, for `restore`. They hold the secrets, and aren't encrypted.
+// Returns the referee as bytes, for `restore`. They hold the secrets, and aren't encrypted. They
+// leave out the inbox, so if you use one, keep `save_game` instead.
 export fn Referee.save(self) -> List<u8> {
   claim checksum.is_intact(result) and bytes.spells(checksum.contents_of(result), self)
 
   checksum.wrap(bytes.encode(self))
 }
 
-// Carries on a game from where it was saved. A save that's damaged or has no checksum is refused.
+// Carries on from `save`. A save that's damaged or has no checksum is refused, and so is one from
+// `save_game`, which needs `restore_game`.
 export fn Referee.restore(saved: [u8]) -> Referee fails NotASavedGame {
   claim every referee: Referee {
     if checksum.is_intact(saved) and bytes.spells(checksum.contents_of(saved), referee) {
