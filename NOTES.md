@@ -39,7 +39,8 @@ None.
 - A card may only target a seat at the table or an effect that's on the pile. An effect whose target
   has since gone still resolves, and canceling what has gone does nothing.
 - Until a pass is announced, its player may still respond, even after the deadline or after passing
-  by hand or by instruction. Until then a fresh card may be taken back, too.
+  by hand or by instruction. Until then, that pass doesn't stop a card from being taken back.
+- A response or a pass names its turn, and is refused in any other.
 - A take-back with several faults is refused for the first of these: its date, its seat, an effect
   that isn't on the pile, another player's card, and being too late.
 - A player with no instruction is always asked. An instruction stands until it's replaced, and a new
@@ -51,7 +52,8 @@ None.
 - Each turn has a fresh allowance. Unused time isn't saved up.
 - A new schedule replaces all of the old one from then on, so it has to repeat the periods that
   still stand. A player may send one in their own turn, which moves their deadline.
-- An outage may have begun at any time, and may be reported on an empty pile.
+- An outage may have begun at any time, and may be reported on an empty pile. Its end becomes the
+  game's latest change.
 - When a timer that's on time resolves a card, the round for the card below begins at the deadline
   too, and its first player loses the same seconds.
 - Dates are compared to the microsecond.
